@@ -1,0 +1,9 @@
+// The reasons not to trust a stream past some point.
+
+pub table Damage | message: Str {
+  not_a_stream   | "this isn't a jobmux stream"
+  cut_short      | "the stream was cut short"
+  bad_checksum   | "a frame is damaged or missing"
+  bad_frame      | "a frame is malformed"
+  after_end      | "more bytes follow the end of the stream"
+}
