@@ -6,4 +6,5 @@ pub table Damage | message: Str {
   bad_checksum   | "a frame is damaged or missing"
   bad_frame      | "a frame is malformed"
   after_end      | "more bytes follow the end of the stream"
+  not_open       | "a frame uses a channel number that isn't open"
 }
