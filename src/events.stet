@@ -25,3 +25,7 @@ pub type Action =
   | exit(Int)  // Reports the job's exit code, and closes its exit channel.
 
 pub data Event { stamp: Stamp, channel: Channel, action: Action }
+
+pub fn Event.output_bytes(self) -> Size {
+  if @action is :write(payload) { payload.size } else { 0 }
+}
