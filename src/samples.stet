@@ -1,0 +1,45 @@
+// The input to `pack`: a line of JSON for each thing that a job did.
+import json { Json }
+import ./events { JobName, Role }
+
+pub type Activity =
+  | started
+  | wrote(Role, List<u8>)
+  | exited(Int)
+  | lost  // The job is gone, and nobody knows its exit code.
+
+pub data Sample { ms: Size, job: JobName, activity: Activity }
+
+pub data InvalidSample { reason: Text }
+
+data Line {
+  at: Size,
+  job: JobName,
+  out: Text?,
+  err: Text?,
+  out_base64: List<u8>?,
+  err_base64: List<u8>?,
+  exit: Int?,
+  lost: Bool = false,
+}
+
+Line is Json { null_is_none = false }
+
+pub fn parse(text: [u8]) -> Sample {
+  line = json.decode_strict<Line>(text) catch e { fail InvalidSample { reason: "{e}" } }
+
+  var activities = List<Activity>()
+  if line.out is some(out) { activities.push(:wrote(:out, copy out.bytes)) }
+  if line.err is some(err) { activities.push(:wrote(:err, copy err.bytes)) }
+  if line.out_base64 is some(out) { activities.push(:wrote(:out, out)) }
+  if line.err_base64 is some(err) { activities.push(:wrote(:err, err)) }
+  if line.exit is some(code) { activities.push(:exited(code)) }
+  if line.lost { activities.push(:lost) }
+  if activities.size > 1 {
+    fail InvalidSample {
+      reason: "give only one of out, err, out_base64, err_base64, exit and lost",
+    }
+  }
+
+  Sample { ms: line.at, job: line.job, activity: activities.pop() else :started }
+}
