@@ -1,0 +1,40 @@
+fn wrote(ms: Size, job: Str, text: Str) -> Sample {
+  Sample { ms, job, activity: :wrote(:out, copy text.bytes) }
+}
+
+// Packs in turns of two bytes, and returns the output in the order that it was sent.
+fn sent(rate: Rate, given: [Sample]) -> Text {
+  var stream = List<u8>()
+  var packer = Packer.start(rate, 2, edit stream)
+  for sample in given { packer.add(sample, edit stream) }
+  packer.finish(edit stream)
+
+  var reader = wire.Reader.new(), pieces = List<Text>()
+  reader.feed(stream, frame => {
+    if frame.content is :write(payload) { pieces.push(payload.utf8_lossy()) }
+  })
+
+  reader.finish()
+  pieces.join(" ")
+}
+
+test "jobs that write at the same time take turns, however fast the pipe is" {
+  given = [wrote(0, "a", "a1a2a3"), wrote(0, "b", "b1b2")]
+  expect sent(each(1, 1000), given) == "a1 b1 a2 b2 a3"
+}
+
+test "a later job doesn't wait for the rest of a burst" {
+  given = [wrote(0, "a", "a1a2a3a4a5"), wrote(2, "b", "b1")]
+  expect sent(1, given) == "a1 a2 b1 a3 a4 a5"
+  expect sent(2, given) == "a1 a2 a3 b1 a4 a5"
+  expect sent(5, given) == "a1 a2 a3 a4 a5 b1"
+}
+
+test "an idle pipe doesn't save up its time" {
+  given = [wrote(1000, "a", "a1a2a3a4"), wrote(1001, "b", "b1")]
+  expect sent(1, given) == "a1 a2 b1 a3 a4"
+}
+
+test "the latest time and the highest rate don't overflow" {
+  expect sent(Int.max_value(), [wrote(0, "a", "a1"), wrote(Size.largest(), "b", "b1")]) == "a1 b1"
+}
