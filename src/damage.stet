@@ -7,4 +7,9 @@ pub table Damage | message: Str {
   bad_frame      | "a frame is malformed"
   after_end      | "more bytes follow the end of the stream"
   not_open       | "a frame uses a channel number that isn't open"
+  reopened       | "a job's channel is opened a second time"
+  renamed        | "a job has two names"
+  wrong_channel  | "a frame is on the wrong kind of channel"
+  out_of_order   | "a frame is repeated or out of order"
+  left_out       | "the stream ends without some of its frames"
 }

@@ -1,0 +1,25 @@
+// Builds streams frame by frame, as another runner might, including ones that `pack` never writes.
+import ./events { Channel, JobId, Role, Stamp }
+import ./frames { ChannelNumber, Content, Frame }
+import ./wire
+
+pub type Sent = (ChannelNumber, Content)
+
+pub fn opens(job: JobId, role: Role, name: Str) -> Content {
+  :open(Channel { job, role }, copy name)
+}
+
+pub fn writes(text: Str) -> Content { :write(copy text.bytes) }
+
+// The frames' orders count from 0 unless they're given.
+pub fn stream_of(sent: [Sent], orders: [Size] = []) -> List<u8> {
+  var stream = List<u8>()
+  var writer = wire.Writer.start(edit stream)
+  for at, (number, content) in sent {
+    order = if orders.is_empty() { at } else { orders[at] }
+    writer.put(edit stream, Frame { number, stamp: Stamp { order, ms: 0 }, content })
+  }
+
+  writer.finish(edit stream)
+  stream
+}
