@@ -2,13 +2,19 @@
 import cli
 import io
 import system
+import ./damage { Damage }
+import ./events { Event }
 import ./packer { Packer, Rate }
+import ./receiver { Receiver }
+import ./roster { Roster }
 import ./samples { InvalidSample }
 import ./turns { TurnBytes }
+import ./view { Style, View }
 
 // Carries many jobs' output over one pipe.
 type Command =
   | pack(samples: cli.FileOrDash?, PackOptions)  // pack timed samples into a stream
+  | view(stream: cli.FileOrDash?, Style)         // show a stream as whole, labeled lines
 
 data PackOptions {
   out: cli.File?,          // save the stream here, and don't print it
@@ -22,7 +28,9 @@ PackOptions is cli.Cli {
   out as "-o --out", rate as "--rate BYTES", turn as "--turn BYTES"
 }
 
+const exit_unfinished: u8 = 1
 const exit_trouble: u8 = 2
+const exit_damaged: u8 = 3
 
 data Refusal { message: Text }
 
@@ -43,6 +51,7 @@ fn report(exit_code: u8, message: Str) -> u8 {
 fn run(command: Command) -> u8 {
   match command {
     :pack(file, options) => pack(file?.path(), options)
+    :view(file, style) => show(file?.path(), style)
   }
 }
 
@@ -77,4 +86,58 @@ fn write_stream(edit input: io.Reader, options: PackOptions, write: fn([u8]) fai
 
   packing.finish(edit stream)
   write(stream)
+}
+
+fn show(source: Path?, style: Style) -> u8 {
+  var input = io.reader_or_stdin(source), receiving = Receiver.new()
+  var viewing = View.new(style), ending = Ending.whole, text = List<u8>()
+  io.with_stdout(print => {
+    ending = receive(edit input, edit receiving, (received, jobs) => {
+      for event in received { viewing.add(event, jobs, edit text) }
+      print(text)
+      text.clear()
+    })
+
+    viewing.finish(receiving.roster, edit text)
+    print(text)
+  })
+
+  conclude(ending, receiving)
+}
+
+// How reading a stream ended. It's no failure, since what came before still has to be shown.
+type Ending = whole | damaged(Damage) | unreadable(io.Error)
+
+// Passes on the events in batches as they arrive, so that a running build can be followed.
+fn receive(
+  edit input: io.Reader,
+  edit receiving: Receiver,
+  handle: fn([Event], Roster) fails io.Error,
+) -> Ending {
+  loop {
+    next = input.next() catch error { return :unreadable(error) }
+    chunk = next else break
+    var received = List<Event>()
+    receiving.feed(chunk, edit received) catch found {
+      handle(received, receiving.roster)
+      return :damaged(found)
+    }
+
+    handle(received, receiving.roster)
+  }
+
+  receiving.finish() catch found { return :damaged(found) }
+  :whole
+}
+
+// Reports what went wrong with the stream, if anything, and returns the exit code.
+fn conclude(ending: Ending, receiving: Receiver) -> u8 {
+  claim (result == 0)
+    == (ending is :whole and every _, job in receiving.roster.jobs { job.exit_code is not none })
+
+  match ending {
+    :whole => if receiving.roster.unfinished().is_empty() { 0 } else { exit_unfinished }
+    :damaged(found) => report(exit_damaged, "at byte {receiving.position()}: {found.message}")
+    :unreadable(error) => report(exit_trouble, "{error}")
+  }
 }

@@ -1,0 +1,87 @@
+// The combined view: every job's lines, whole and labeled.
+import ./escape
+import ./events { Channel, Event, JobId }
+import ./lines { Lines }
+import ./roster { Roster }
+import ./timeline { Timeline }
+
+pub data Style {
+  times: Bool,    // begin each line with its time in seconds
+  raw: Bool,      // keep colors and other control characters
+  as_sent: Bool,  // show lines in the order that the pipe carried them
+}
+
+pub type View {
+  style: Style,
+  timeline: Timeline = Timeline.new(),
+  lines: Lines = Lines.new(),
+  now_ms: Size = 0,  // The time of the last event that was shown.
+}
+
+pub fn View.new(style: Style) -> View { View { style } }
+
+// Appends the lines that are ready, now that `event` has arrived.
+pub fn View.add(edit self, take event: Event, jobs: Roster, edit out: List<u8>) {
+  if @style.as_sent { return @show(event, jobs, edit out) }
+  @timeline.add(event)
+  while @timeline.next() is some(next) { @show(next, jobs, edit out) }
+}
+
+// Appends all that was held back, and then names the unfinished jobs. Call it however the stream
+// ends.
+pub fn View.finish(edit self, jobs: Roster, edit out: List<u8>) {
+  for event in @timeline.take_rest() { @show(event, jobs, edit out) }
+  for job, _ in jobs.jobs {
+    @show_half_line(Channel { job, role: :out }, jobs, edit out)
+    @show_half_line(Channel { job, role: :err }, jobs, edit out)
+  }
+
+  for job in jobs.unfinished() {
+    @put_line(@label(job, jobs, "unfinished"), "no exit frame", edit out)
+  }
+}
+
+fn View.show(edit self, event: Event, jobs: Roster, edit out: List<u8>) {
+  @now_ms = event.stamp.ms
+  channel = event.channel
+  match event.action {
+    :open(_) => {}
+    :write(output) => {
+      label = @label(channel.job, jobs, channel.role.name)
+      for line in @lines.add(channel, output) {
+        @put_line(
+          label,
+          if @style.raw { line[..] } else { line.strip_suffix("\r") else line[..] },
+          edit out,
+        )
+      }
+    }
+    :close => @show_half_line(channel, jobs, edit out)
+    :exit(code) => @put_line(@label(channel.job, jobs, "exit"), "{code}", edit out)
+  }
+}
+
+fn View.show_half_line(edit self, channel: Channel, jobs: Roster, edit out: List<u8>) {
+  half_line = @lines.take_half_line(channel)
+  if half_line.is_empty() { return }
+  @put_line(@label(channel.job, jobs, "{channel.role.name}, no newline"), half_line, edit out)
+}
+
+// The job's id comes first, since two jobs may have the same name.
+fn View.label(self, job: JobId, jobs: Roster, what: Str) -> List<u8> {
+  var label = List<u8>()
+  if @style.times {
+    label.extend("{@now_ms / 1000}.{(@now_ms % 1000).zero_pad(3)} ".pad_start(9))
+  }
+
+  label.extend("[{job} ")
+  escape.put(edit label, jobs.name_of(job))
+  label.extend(" {what}] ")
+  label
+}
+
+fn View.put_line(self, label: [u8], text: [u8], edit out: List<u8>) {
+  out.extend(label)
+  if @style.raw { out.extend(text) } else { escape.put(edit out, text) }
+  out.push('\n')
+}
