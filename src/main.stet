@@ -9,12 +9,14 @@ import ./receiver { Receiver }
 import ./roster { Roster }
 import ./samples { InvalidSample }
 import ./turns { TurnBytes }
+import ./unpacker { Unpacker }
 import ./view { Style, View }
 
 // Carries many jobs' output over one pipe.
 type Command =
-  | pack(samples: cli.FileOrDash?, PackOptions)  // pack timed samples into a stream
-  | view(stream: cli.FileOrDash?, Style)         // show a stream as whole, labeled lines
+  | pack(samples: cli.FileOrDash?, PackOptions)     // pack timed samples into a stream
+  | unpack(stream: cli.FileOrDash?, UnpackOptions)  // write a file for each channel
+  | view(stream: cli.FileOrDash?, Style)            // show a stream as whole, labeled lines
 
 data PackOptions {
   out: cli.File?,          // save the stream here, and don't print it
@@ -22,7 +24,12 @@ data PackOptions {
   turn: TurnBytes = 1024,  // bytes of output that a job may send in one turn
 }
 
+data UnpackOptions {
+  into: cli.File,  // a new or empty folder
+}
+
 Command is cli.Cli
+UnpackOptions is cli.Cli { into as "--into FOLDER" }
 
 PackOptions is cli.Cli {
   out as "-o --out", rate as "--rate BYTES", turn as "--turn BYTES"
@@ -51,6 +58,7 @@ fn report(exit_code: u8, message: Str) -> u8 {
 fn run(command: Command) -> u8 {
   match command {
     :pack(file, options) => pack(file?.path(), options)
+    :unpack(file, options) => unpack(file?.path(), options.into.path())
     :view(file, style) => show(file?.path(), style)
   }
 }
@@ -86,6 +94,14 @@ fn write_stream(edit input: io.Reader, options: PackOptions, write: fn([u8]) fai
 
   packing.finish(edit stream)
   write(stream)
+}
+
+fn unpack(source: Path?, folder: Path) -> u8 {
+  var input = io.reader_or_stdin(source), receiving = Receiver.new()
+  var unpacking = Unpacker.open(folder)
+  ending = receive(edit input, edit receiving, (received, jobs) => unpacking.write(received, jobs))
+  io.with_stdout(print => print(view.summary(receiving.roster)))
+  conclude(ending, receiving)
 }
 
 fn show(source: Path?, style: Style) -> u8 {

@@ -1,8 +1,9 @@
 // These tests run the real main on a simulated machine.
 import ./by_hand { opens, stream_of, writes }
+import ./model { Step }
 import server/scenarios {
-  CommandResult, becomes_true, check_all_or_nothing, read_file, read_file_bytes, run_command,
-  start_command, write_file,
+  CommandResult, becomes_true, check_all_or_nothing, check_concurrent, main_host, read_file,
+  read_file_bytes, run_command, start_command, write_file,
 }
 
 const build: Str = embed "../examples/build.jsonl"
@@ -143,5 +144,136 @@ test "no jobs make a whole stream, but no bytes don't" with scenarios {
       == CommandResult { exit_code: 3, stderr: "jobmux: at byte 0: the stream was cut short\n" }
     expect run_command("view build.jsonl")
       == CommandResult { exit_code: 3, stderr: "jobmux: at byte 0: this isn't a jobmux stream\n" }
+  })
+}
+
+test "the example unpacks into a file for each channel" with scenarios {
+  with_tool(() => {
+    write_file("stream", packed(build))
+    expect run_command("unpack stream --into logs")
+      == printed(1, ["1 compile: exit 0", "2 lint: exit 1", "3 test: unfinished"])
+    expect read_file("logs/1-compile.out") == "main.c ... ok\nutil.c ... ok\n"
+    expect read_file("logs/1-compile.err") == ""
+    expect read_file("logs/1-compile.exit") == "0\n"
+    expect read_file("logs/2-lint.out") == "1 problem"
+    expect read_file("logs/2-lint.err") == "util.c:7: unused variable\n"
+    expect read_file("logs/2-lint.exit") == "1\n"
+    expect read_file("logs/3-test.out") == "running 3 tests\ntest_parse ... "
+    expect read_file("logs/3-test.exit") == "unfinished\n"
+  })
+}
+
+test "unpack refuses a folder that has anything in it" with scenarios {
+  with_tool(() => {
+    write_file("logs/1-compile.exit", "mine")
+    expect run_command("unpack --into logs", input: packed(build))
+      == refused(`"logs": the folder isn't empty`)
+    expect read_file("logs/1-compile.exit") == "mine"
+  })
+}
+
+test "no name can leave the folder, or share another job's files" with scenarios {
+  stream = stream_of([
+    (0, opens(1, :out, "../é b")),
+    (1, opens(2, :out, "..\\é\nb")),
+    (2, opens(3, :out, "x".repeat(60_000))),
+    (0, writes("one")),
+    (1, writes("two")),
+    (2, writes("three")),
+  ])
+
+  with_tool(() => {
+    expect run_command("unpack --into logs", input: stream).exit_code == 1
+    expect read_file("logs/1-.._é_b.out") == "one"
+    expect read_file("logs/2-.._é_b.out") == "two"
+    expect read_file("logs/3-{"x".repeat(100)}.out") == "three"
+    expect read_file("logs/1-.._é_b.exit") == "unfinished\n"
+  })
+}
+
+test "two unpacks into one folder never mix their files" with scenarios {
+  with_tool(() => {
+    write_file("first", packed(`{"at": 0, "job": "a", "exit": 0}`))
+    write_file("second", packed(`{"at": 0, "job": "b", "exit": 1}`))
+    check_concurrent("unpack first --into logs", "unpack second --into logs", busy: ["busy"])
+  })
+}
+
+test "whichever write fails, a job has an exit code only if it has all of its output"
+    with scenarios {
+  with_tool(() => {
+    write_file(
+      "stream",
+      packed(`{"at": 0, "job": "a", "out": "text"}` + "\n" + `{"at": 0, "job": "a", "exit": 0}`),
+    )
+    var outcomes = Set<Text>()
+    for failing in 0..20 {
+      main_host().edit_disk(disk => disk.failing_changes = [failing])
+      exit_code = run_command("unpack stream --into logs{failing}").exit_code
+      output = read_file("logs{failing}/1-a.out")
+      outcome = read_file("logs{failing}/1-a.exit") else "no file"
+      if outcome == "0\n" { expect output == "text" } else { expect exit_code == 2 }
+      if outcome == "no file" { expect output is none }
+      outcomes.add(outcome)
+    }
+
+    expect outcomes.keys() == ["no file", "unfinished\n", "0\n"]
+  })
+}
+
+// Small enough that jobs queue up, and that lines and characters are split between frames.
+type Small = Int where 1 <= it <= 6
+
+test "any build's view and files match the model" (steps: List<Step>, rate: Small, turn: Small)
+    with scenarios {
+  expected = model.expected_for(steps)
+  exit_code = if expected.runs.all(job => job.exit_code is not none) { 0 } else { 1 }
+  with_tool(() => {
+    stream = packed(model.samples_for(steps), "--rate {rate} --turn {turn}")
+    expect run_command("view", input: stream) == CommandResult { exit_code, stdout: expected.view }
+
+    as_sent = run_command("view --as-sent", input: stream)
+    expect as_sent.stdout.lines().sorted() == expected.view.lines().sorted()
+
+    expect run_command("unpack --into logs", input: stream).exit_code == exit_code
+    for job in expected.runs {
+      files = "logs/{job.id}-{job.name}"
+      expect read_file("{files}.out") == job.out and read_file("{files}.err") == job.err
+      expect read_file("{files}.exit")
+        == if job.exit_code is some(code) { "{code}\n" } else { "unfinished\n" }
+    }
+  })
+}
+
+test "a stream that's cut anywhere gives the start of each channel, and no early exit" (
+  steps: List<Step>,
+  turn: Small,
+  lost_bytes: u16,
+) with scenarios {
+  with_tool(() => {
+    whole = packed(model.samples_for(steps), "--rate 1 --turn {turn}")
+    stream = whole[..whole.size - 1 - Int(lost_bytes) % whole.size]
+    shown = run_command("view", input: stream)
+    expect shown.exit_code == 3 and run_command("unpack --into logs", input: stream).exit_code == 3
+
+    for job in model.expected_for(steps).runs {
+      files = "logs/{job.id}-{job.name}"
+      who = "[{job.id} {job.name}"
+      out = read_file_bytes("{files}.out") else []
+      err = read_file_bytes("{files}.err") else []
+      expect job.out.bytes.starts_with(out) and job.err.bytes.starts_with(err)
+
+      out_lines = shown.stdout.lines().filter_map(line => line.strip_prefix("{who} out] "))
+      expect out_lines == job.out.lines()[..out.count(byte => byte == '\n')]
+
+      status = read_file("{files}.exit") else continue
+      is_unfinished = status == "unfinished\n"
+      expect shown.stdout.contains("{who} unfinished]") == is_unfinished
+      expect shown.stdout.contains("{who} exit]") != is_unfinished
+      expect is_unfinished
+        or (status.trim().to_int() == job.exit_code
+          and out == job.out.bytes
+          and err == job.err.bytes)
+    }
   })
 }

@@ -85,3 +85,15 @@ fn View.put_line(self, label: [u8], text: [u8], edit out: List<u8>) {
   if @style.raw { out.extend(text) } else { escape.put(edit out, text) }
   out.push('\n')
 }
+
+// A line for each job, which says how it ended.
+pub fn summary(jobs: Roster) -> List<u8> {
+  var out = List<u8>()
+  for id, job in jobs.jobs {
+    out.extend("{id} ")
+    escape.put(edit out, job.name)
+    out.extend(if job.exit_code is some(code) { ": exit {code}\n" } else { ": unfinished\n" })
+  }
+
+  out
+}

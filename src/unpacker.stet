@@ -1,0 +1,69 @@
+// A file for each channel.
+import io
+import unicode
+import ./events { Channel, Event, JobId, Role }
+import ./roster { Roster }
+
+// Leaves room for the id and the role within the 255 bytes that file systems allow.
+const max_name_bytes = 100
+
+pub type Unpacker {
+  folder: io.Folder,
+  _lock: io.Lock,  // Without it, two runs could both find the folder empty.
+  started: Set<JobId> = Set(),
+}
+
+// The folder has to be new or empty, so that no other run's files can pass for this one's.
+pub fn Unpacker.open(path: Path) -> Unpacker {
+  folder = io.Folder.open_or_create(path)
+  lock = folder.lock(wait: 0s)
+  if not folder.list_names().is_empty() { fail folder.error("", :not_empty) }
+  Unpacker { folder, _lock: lock }
+}
+
+// No file stays open between calls, so any number of jobs can run at once.
+pub fn Unpacker.write(edit self, received: [Event], jobs: Roster) {
+  var outputs = Map<Channel, List<u8>>(), exits = List<(Channel, Int)>()
+  for event in received {
+    match event.action {
+      :open(_) => @create(event.channel, jobs)
+      :write(output) => outputs.get_or_insert(event.channel, []).extend(output)
+      :close => {}
+      :exit(code) => exits.push((event.channel, code))
+    }
+  }
+
+  for channel, output in outputs {
+    file = @folder.open_to_write(file_name(channel, jobs), create: false, durable: false)
+    file.add(output)
+    file.close()
+  }
+
+  // These come last, so that a job whose output couldn't be written still reads as unfinished.
+  for (channel, code) in exits {
+    @folder.save(file_name(channel, jobs), "{code}\n", durable: false)
+  }
+}
+
+// A job's exit file is its first, and says "unfinished" from the start, in case this run is killed.
+fn Unpacker.create(edit self, channel: Channel, jobs: Roster) {
+  if not @started.has(channel.job) {
+    @started.add(channel.job)
+    exit = Channel { job: channel.job, role: :exit }
+    @folder.save_new(file_name(exit, jobs), "unfinished\n", durable: false)
+  }
+
+  if channel.role is not :exit { @folder.create_new(file_name(channel, jobs), none).close() }
+}
+
+// The id alone makes the name unique, so it's safe to shorten and simplify the rest.
+fn file_name(channel: Channel, jobs: Roster) -> Text {
+  var simple = ""
+  for char in jobs.name_of(channel.job).first_bytes(max_name_bytes).chars {
+    simple.push_char(
+      if unicode.is_letter(char) or char is '0'..='9' | '-' | '.' { char } else { '_' }
+    )
+  }
+
+  "{channel.job}-{simple}.{channel.role.name}"
+}
