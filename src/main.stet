@@ -106,16 +106,13 @@ fn unpack(source: Path?, folder: Path) -> u8 {
 
 fn show(source: Path?, style: Style) -> u8 {
   var input = io.reader_or_stdin(source), receiving = Receiver.new()
-  var viewing = View.new(style), ending = Ending.whole, text = List<u8>()
+  var viewing = View.new(style), ending = Ending.whole
   io.with_stdout(print => {
     ending = receive(edit input, edit receiving, (received, jobs) => {
-      for event in received { viewing.add(event, jobs, edit text) }
-      print(text)
-      text.clear()
+      for event in received { viewing.add(event, jobs, print) }
     })
 
-    viewing.finish(receiving.roster, edit text)
-    print(text)
+    viewing.finish(receiving.roster, print)
   })
 
   conclude(ending, receiving)

@@ -80,6 +80,12 @@ test "the example's view doesn't depend on how it was packed" with scenarios {
   })
 }
 
+test "view's help explains its options" with scenarios {
+  with_tool(() => {
+    expect run_command("view --help").stdout.contains("keep colors")
+  })
+}
+
 test "--as-sent shows the turns" with scenarios {
   with_tool(() => {
     stream = packed(

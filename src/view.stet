@@ -1,4 +1,5 @@
 // The combined view: every job's lines, whole and labeled.
+import cli
 import ./escape
 import ./events { Channel, Event, JobId }
 import ./lines { Lines }
@@ -11,6 +12,8 @@ pub data Style {
   as_sent: Bool,  // show lines in the order that the pipe carried them
 }
 
+pub Style is cli.Cli
+
 pub type View {
   style: Style,
   timeline: Timeline = Timeline.new(),
@@ -20,28 +23,28 @@ pub type View {
 
 pub fn View.new(style: Style) -> View { View { style } }
 
-// Appends the lines that are ready, now that `event` has arrived.
-pub fn View.add(edit self, take event: Event, jobs: Roster, edit out: List<u8>) {
-  if @style.as_sent { return @show(event, jobs, edit out) }
+// Prints the lines that are ready, now that `event` has arrived.
+pub fn View.add<E>(edit self, take event: Event, jobs: Roster, print: fn([u8]) fails E) {
+  if @style.as_sent { return @show(event, jobs, print) }
   @timeline.add(event)
-  while @timeline.next() is some(next) { @show(next, jobs, edit out) }
+  while @timeline.next() is some(next) { @show(next, jobs, print) }
 }
 
-// Appends all that was held back, and then names the unfinished jobs. Call it however the stream
+// Prints all that was held back, and then names the unfinished jobs. Call it however the stream
 // ends.
-pub fn View.finish(edit self, jobs: Roster, edit out: List<u8>) {
-  for event in @timeline.take_rest() { @show(event, jobs, edit out) }
+pub fn View.finish<E>(edit self, jobs: Roster, print: fn([u8]) fails E) {
+  for event in @timeline.take_rest() { @show(event, jobs, print) }
   for job, _ in jobs.jobs {
-    @show_half_line(Channel { job, role: :out }, jobs, edit out)
-    @show_half_line(Channel { job, role: :err }, jobs, edit out)
+    @show_half_line(Channel { job, role: :out }, jobs, print)
+    @show_half_line(Channel { job, role: :err }, jobs, print)
   }
 
   for job in jobs.unfinished() {
-    @put_line(@label(job, jobs, "unfinished"), "no exit frame", edit out)
+    @print_line(@label(job, jobs, "unfinished"), "no exit frame", print)
   }
 }
 
-fn View.show(edit self, event: Event, jobs: Roster, edit out: List<u8>) {
+fn View.show<E>(edit self, event: Event, jobs: Roster, print: fn([u8]) fails E) {
   @now_ms = event.stamp.ms
   channel = event.channel
   match event.action {
@@ -49,22 +52,19 @@ fn View.show(edit self, event: Event, jobs: Roster, edit out: List<u8>) {
     :write(output) => {
       label = @label(channel.job, jobs, channel.role.name)
       for line in @lines.add(channel, output) {
-        @put_line(
-          label,
-          if @style.raw { line[..] } else { line.strip_suffix("\r") else line[..] },
-          edit out,
-        )
+        text = if @style.raw { line[..] } else { line.strip_suffix("\r") else line[..] }
+        @print_line(label, text, print)
       }
     }
-    :close => @show_half_line(channel, jobs, edit out)
-    :exit(code) => @put_line(@label(channel.job, jobs, "exit"), "{code}", edit out)
+    :close => @show_half_line(channel, jobs, print)
+    :exit(code) => @print_line(@label(channel.job, jobs, "exit"), "{code}", print)
   }
 }
 
-fn View.show_half_line(edit self, channel: Channel, jobs: Roster, edit out: List<u8>) {
+fn View.show_half_line<E>(edit self, channel: Channel, jobs: Roster, print: fn([u8]) fails E) {
   half_line = @lines.take_half_line(channel)
   if half_line.is_empty() { return }
-  @put_line(@label(channel.job, jobs, "{channel.role.name}, no newline"), half_line, edit out)
+  @print_line(@label(channel.job, jobs, "{channel.role.name}, no newline"), half_line, print)
 }
 
 // The job's id comes first, since two jobs may have the same name.
@@ -80,10 +80,13 @@ fn View.label(self, job: JobId, jobs: Roster, what: Str) -> List<u8> {
   label
 }
 
-fn View.put_line(self, label: [u8], text: [u8], edit out: List<u8>) {
-  out.extend(label)
-  if @style.raw { out.extend(text) } else { escape.put(edit out, text) }
-  out.push('\n')
+fn View.print_line<E>(self, label: [u8], text: [u8], print: fn([u8]) fails E) {
+  var line = List<u8>()
+  line.reserve(label.size + text.size + 1)
+  line.extend(label)
+  if @style.raw { line.extend(text) } else { escape.put(edit line, text) }
+  line.push('\n')
+  print(line)
 }
 
 // A line for each job, which says how it ended.
