@@ -1,0 +1,77 @@
+#!/usr/bin/env python3
+"""Checks $PROGRAM against a second reading of the stream format in README.md, over real pipes."""
+import json
+import os
+import select
+import subprocess
+import zlib
+
+PROGRAM = os.environ["PROGRAM"]
+END = b""
+
+
+def varint(n):
+    return bytes([n]) if n < 128 else bytes([n & 127 | 128]) + varint(n >> 7)
+
+
+def body(number, order, ms, content):
+    return varint(number) + varint(order) + varint(ms) + content
+
+
+def framed(bodies):
+    parts, checksum = [b"JMX1"], 0
+    for each in bodies:
+        sized = len(each).to_bytes(2, "big") + each
+        checksum = zlib.crc32(sized, checksum)
+        parts.append(sized + checksum.to_bytes(4, "big"))
+    return parts
+
+
+def run(*arguments, given):
+    return subprocess.run([PROGRAM, *arguments], input=given, capture_output=True, timeout=60)
+
+
+# Job 2 takes over job 1's three numbers, and leaves a half line of its own.
+SAMPLES = [
+    {"at": 0, "job": "a", "out": "half"},
+    {"at": 0, "job": "a", "exit": -9},
+    {"at": 300, "job": "b", "err": "line\nrest"},
+]
+FRAMES = [
+    (0, 0, b"Oo\x01a"), (1, 0, b"Oe\x01a"), (2, 0, b"Ox\x01a"), (0, 0, b"Whalf"),
+    (0, 0, b"C"), (1, 0, b"C"), (2, 0, b"X\x11"),
+    (2, 300, b"Oo\x02b"), (1, 300, b"Oe\x02b"), (0, 300, b"Ox\x02b"), (1, 300, b"Wline\nrest"),
+]
+BODIES = [body(number, order, ms, content) for order, (number, ms, content) in enumerate(FRAMES)]
+PARTS = framed(BODIES + [END])
+
+
+def pack_writes_the_documented_bytes():
+    packed = run("pack", given="".join(json.dumps(sample) + "\n" for sample in SAMPLES).encode())
+    assert (packed.returncode, packed.stdout) == (0, b"".join(PARTS)), packed
+
+
+def view_follows_a_pipe_that_stays_open():
+    with subprocess.Popen([PROGRAM, "view"], stdin=subprocess.PIPE, stdout=subprocess.PIPE, bufsize=0) as viewer:
+        viewer.stdin.write(b"".join(PARTS[:-1]))
+        for line in [b"[1 a out, no newline] half\n", b"[1 a exit] -9\n", b"[2 b err] line\n"]:
+            assert select.select([viewer.stdout], [], [], 30)[0], f"still waiting for {line}"
+            assert viewer.stdout.readline() == line
+        rest, _ = viewer.communicate(PARTS[-1], timeout=60)
+    assert rest == b"[2 b err, no newline] rest\n[2 b unfinished] no exit frame\n", rest
+    assert viewer.returncode == 1
+
+
+def a_lost_exit_frame_leaves_its_job_unfinished():
+    exit_part = 7
+    unpacked = run("unpack", "--into", "lost", given=b"".join(PARTS[:exit_part] + PARTS[exit_part + 1:]))
+    offset = len(b"".join(PARTS[:exit_part]))
+    assert (unpacked.returncode, unpacked.stdout) == (3, b"1 a: unfinished\n"), unpacked
+    assert unpacked.stderr.decode() == f"jobmux: at byte {offset}: a frame is damaged or missing\n"
+    with open("lost/1-a.exit") as status, open("lost/1-a.out") as out:
+        assert (status.read(), out.read()) == ("unfinished\n", "half")
+
+
+pack_writes_the_documented_bytes()
+view_follows_a_pipe_that_stays_open()
+a_lost_exit_frame_leaves_its_job_unfinished()
