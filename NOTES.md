@@ -20,3 +20,27 @@ SPEC.md is a brief, so these were decided here.
    were written.
 6. A stream that was cut short or damaged never passes for a whole one.
 7. Unpacking never overwrites a file of mine, and never writes outside the folder that I named.
+
+## Other rules that a user would notice
+- Output after a job's exit sample starts a new job of that name, as a retry does.
+- Blank lines among the samples are skipped. An unknown field or a null is an error.
+- After a bad sample, `-o` leaves its file alone, and a printed stream has no end mark.
+- `pack` won't print a stream to a terminal, or save one over its samples.
+- `pack` sends a sample only once a later one arrives or the input ends, since others may share its
+  time.
+- Only output counts toward the rate and a turn. Frame headers, opens, closes and exits are free.
+- A backlog is held in memory by `pack`, and whatever overtook it by `view`. So is a half line.
+- Another runner may open a number that it never closed, which takes it from its last owner, and may
+  send a job's output after its exit code. A channel that it never opens has no `.out` or `.err` file.
+- A stream counts as damaged if it opens a job's channel twice, gives a job two names, puts output
+  on an exit channel or an exit code on another, repeats or skips an order, lets a job's orders go
+  down, or has bytes after its end.
+- A half line is shown when its channel closes, or else at the end of the view, with the last time
+  that the view reached.
+- The view drops the CR of a CR LF, unless it's `--raw`. Names are always escaped.
+- A file's name keeps the first 100 bytes of its job's, with `_` for anything but a letter, a digit,
+  `-` or `.`.
+- An `.exit` file says `unfinished` until the output before the exit frame has been written. Unpacked
+  files aren't synced, so after a power cut, unpack again.
+- A file that's still growing is read only to the size that it had, so it counts as cut short. To
+  follow a running build, use a pipe.
