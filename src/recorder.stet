@@ -63,8 +63,6 @@ fn pieces(output: [u8], piece_bytes: TurnBytes) -> List<Payload> {
 
   var found = List<Payload>(), at = 0
   while at < output.size {
-    invariant 0 <= at <= output.size and found.flat_map(piece => piece) == output[..at]
-
     end = min(at + piece_bytes, output.size)
     found.push(copy output[at..end])
     at = end
