@@ -12,6 +12,7 @@ pub type Turns {
   claim every job: JobId {
     @line.items().count(each => each == job) == if @waiting.has(job) { 1 } else { 0 }
   }
+  claim every _, queue in @waiting { queue.size > 0 }
 
 pub data Turn { job: JobId, events: List<Event>, output_bytes: Size }
 
@@ -42,6 +43,8 @@ pub fn Turns.next(edit self, turn_bytes: TurnBytes) -> Turn? {
     [turn.job] + @line.items()
       == old @line.items() + if @unsent(turn.job).size > 0 { [turn.job] } else { [] }
   }
+
+  claim if result is some(turn) { turn.events.size > 0 }
 
   // A turn only goes over its size for an event that would never fit.
   claim if result is some(turn) {
