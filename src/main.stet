@@ -69,13 +69,23 @@ fn pack(source: Path?, options: PackOptions) -> u8 {
     fail Refusal { message: "a stream is binary, so pipe it to a command or give --out" }
   }
 
-  if source is some(from) and target is some(to) and io.is_same_file(from, to) {
-    fail Refusal { message: "--out would overwrite the samples" }
-  }
-
-  var input = io.reader_or_stdin(source)
+  var input = open_samples(source, target)
   io.save_or_print(target, write => write_stream(edit input, options, write))
   0
+}
+
+// Refuses to read the file that the stream would replace, whether it's named or redirected.
+fn open_samples(source: Path?, target: Path?) -> io.Reader {
+  to = target else return io.reader_or_stdin(source)
+  refusal = Refusal { message: "--out would overwrite the samples" }
+  if source is some(from) {
+    if io.is_same_file(from, to) { fail refusal }
+    return io.reader(from)
+  }
+
+  file = io.open_stdin() else return io.stdin()
+  if io.stat(to) is some(existing) and existing.is_same_file(file.stat()) { fail refusal }
+  file.into_reader()
 }
 
 fn write_stream(edit input: io.Reader, options: PackOptions, write: fn([u8]) fails io.Error) {

@@ -37,6 +37,7 @@ SAMPLES = [
     {"at": 0, "job": "a", "exit": -9},
     {"at": 300, "job": "b", "err": "line\nrest"},
 ]
+SAMPLE_LINES = "".join(json.dumps(sample) + "\n" for sample in SAMPLES)
 FRAMES = [
     (0, 0, b"Oo\x01a"), (1, 0, b"Oe\x01a"), (2, 0, b"Ox\x01a"), (0, 0, b"Whalf"),
     (0, 0, b"C"), (1, 0, b"C"), (2, 0, b"X\x11"),
@@ -47,8 +48,18 @@ PARTS = framed(BODIES + [END])
 
 
 def pack_writes_the_documented_bytes():
-    packed = run("pack", given="".join(json.dumps(sample) + "\n" for sample in SAMPLES).encode())
+    packed = run("pack", given=SAMPLE_LINES.encode())
     assert (packed.returncode, packed.stdout) == (0, b"".join(PARTS)), packed
+
+
+def pack_does_not_overwrite_redirected_samples():
+    with open("samples", "w") as samples:
+        samples.write(SAMPLE_LINES)
+    for target, exit_code in [("samples", 2), ("stream", 0)]:
+        with open("samples") as samples:
+            assert subprocess.run([PROGRAM, "pack", "-o", target], stdin=samples).returncode == exit_code
+    with open("samples") as samples, open("stream", "rb") as stream:
+        assert (samples.read(), stream.read()) == (SAMPLE_LINES, b"".join(PARTS))
 
 
 def view_follows_a_pipe_that_stays_open():
@@ -73,5 +84,6 @@ def a_lost_exit_frame_leaves_its_job_unfinished():
 
 
 pack_writes_the_documented_bytes()
+pack_does_not_overwrite_redirected_samples()
 view_follows_a_pipe_that_stays_open()
 a_lost_exit_frame_leaves_its_job_unfinished()
