@@ -13,13 +13,19 @@ pub fn writes(text: Str) -> Content { :write(copy text.bytes) }
 
 // The frames' orders count from 0 unless they're given.
 pub fn stream_of(sent: [Sent], orders: [Size] = []) -> List<u8> {
-  var stream = List<u8>()
-  var writer = wire.Writer.start(edit stream)
+  var numbered = List<Frame>()
   for at, (number, content) in sent {
     order = if orders.is_empty() { at } else { orders[at] }
-    writer.put(edit stream, Frame { number, stamp: Stamp { order, ms: 0 }, content })
+    numbered.push(Frame { number, stamp: Stamp { order, ms: 0 }, content })
   }
 
+  framed(numbered)
+}
+
+pub fn framed(sent: [Frame]) -> List<u8> {
+  var stream = List<u8>()
+  var writer = wire.Writer.start(edit stream)
+  for frame in sent { writer.put(edit stream, frame) }
   writer.finish(edit stream)
   stream
 }

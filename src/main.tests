@@ -1,9 +1,13 @@
 // These tests run the real main on a simulated machine.
-import ./by_hand { opens, stream_of, writes }
+import random { Rng }
+import ./by_hand { framed, opens, stream_of, writes }
+import ./events { Channel }
 import ./model { Step }
+import ./other_runner
+import ./stream_model { Seen, seen_in }
 import server/scenarios {
   CommandResult, becomes_true, check_all_or_nothing, check_concurrent, main_host, read_file,
-  read_file_bytes, run_command, start_command, write_file,
+  read_file_bytes, run_command, start_command, wait, write_file,
 }
 
 const build: Str = embed "../examples/build.jsonl"
@@ -282,4 +286,84 @@ test "a stream that's cut anywhere gives the start of each channel, and no early
           and err == job.err.bytes)
     }
   })
+}
+
+// Runs a command whose input arrives a few bytes at a time.
+fn trickled(edit rng: Rng, arguments: Str, stream: [u8]) -> (Int?, List<u8>, Text) {
+  command = start_command(arguments)
+  for chunk in stream.chunks(1 + rng.below(80)) {
+    command.type_bytes(chunk)
+    wait(1ms)
+  }
+
+  command.close_input()
+  (command.wait_for_exit(1m), command.stdout_bytes(), command.stderr())
+}
+
+fn files_in(folder: Str) -> Map<Text, List<u8>> {
+  var found = Map<Text, List<u8>>()
+  main_host().edit_disk(
+    disk => for path, contents in disk.files { found[path.trim_prefix("{folder}/")] = contents }
+  )
+
+  found
+}
+
+// Expects every way of reading `stream` to give just what the model makes of `trusted`.
+fn expect_read_as(edit rng: Rng, stream: [u8], trusted: [Seen], exit_code: Int, stderr: Str) {
+  for flags in 0..8 {
+    style = Style { times: (flags & 1) != 0, raw: (flags & 2) != 0, as_sent: (flags & 4) != 0 }
+    var arguments = "view"
+    if style.times { arguments.add(" --times") }
+    if style.raw { arguments.add(" --raw") }
+    if style.as_sent { arguments.add(" --as-sent") }
+    expect trickled(edit rng, arguments, stream)
+      == (exit_code, stream_model.shown(trusted, style), stderr)
+  }
+
+  expect trickled(edit rng, "unpack --into logs", stream)
+    == (exit_code, copy stream_model.summary(trusted).bytes, stderr)
+  expect files_in("logs") == stream_model.files(trusted)
+}
+
+test "another runner's view, in every style, and its files match the model" (seed: u64)
+    with scenarios {
+  var rng = random.new(seed)
+  sent = other_runner.whole(edit rng)
+  all = seen_in(sent)
+  exit_code = if stream_model.jobs_in(all).all(job => job.exit_code is not none) { 0 } else { 1 }
+  scenarios.run(main, autostart: false, () => {
+    expect_read_as(edit rng, framed(sent), all, exit_code, "")
+  })
+}
+
+test "the other runner's streams often have what pack's never do" {
+  var found = Map<Text, Int>()
+  for seed in 0..40 {
+    var rng = random.new(u64(seed))
+    all = seen_in(other_runner.whole(edit rng))
+    for at, seen in all {
+      earlier = all[..at]
+      job = stream_model.jobs_in(earlier).first_where(each => each.id == seen.channel.job)
+      if earlier.any(other => other.frame.stamp.order > seen.frame.stamp.order) {
+        found.increment("overtaken")
+      }
+
+      held = stream_model.output(earlier, stream_model.owner(earlier, seen.frame.number)).last()
+      match seen.frame.content {
+        :open(_, _) => if held is some(byte) and byte != '\n' { found.increment("taken over") }
+        :write(bytes) => {
+          if job?.exit_code is not none { found.increment("output after exit") }
+          if held == '\r' and bytes.first() == '\n' { found.increment("split CR LF") }
+          if held == 0xc3 { found.increment("split character") }
+        }
+        :close => {}
+        :exit(_) => if all.all(other => other.channel != Channel { ..seen.channel, role: :out }) {
+          found.increment("never opened")
+        }
+      }
+    }
+  }
+
+  expect found.size == 6 and found.all((_, count) => count >= 5)
 }

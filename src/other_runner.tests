@@ -1,0 +1,73 @@
+// Streams that another runner might send, which `pack` never does: numbers are taken over without a
+// close, output follows an exit, channels are never opened, and times go back.
+import random { Rng }
+import ./events { Channel, Role, Stamp }
+import ./frames { Content, Frame }
+import ./stream_model { Seen, fault_in, names, owner, seen_in }
+
+// Ids needn't start from 1 or be close together.
+const job_ids: List<Size> = [0, 1, 11, 300, 1 << 56]
+
+// The output is cut at any byte, so these are often split between frames.
+const words: List<List<u8>> = [
+  ['x'],
+  ['y', '\t'],
+  ['\n'],
+  ['\n'],
+  ['\r', '\n'],
+  ['\r'],
+  [0x1b],
+  [0xff],
+  [0xc3, 0xa9],
+]
+
+fn pick<T: Copy>(edit rng: Rng, choices: [T]) -> T { choices[rng.below(choices.size)] }
+
+// The frames of a whole stream, in the order in which they're sent.
+pub fn whole(edit rng: Rng) -> List<Frame> {
+  var sent = List<Frame>()
+  for _ in 0..rng.below(150) {
+    frame = next_frame(edit rng, seen_in(sent))
+    if fault_in(seen_in(sent), frame) is none { sent.push(frame) }
+  }
+
+  // Any order of writing will do that keeps each job's frames in the order that they have here.
+  var unnumbered = seen_in(sent), places = List.filled_by(sent.size, at => at)
+  for order in 0..sent.size {
+    job = unnumbered[if rng.chance(0.5) { 0 } else { rng.below(unnumbered.size) }].channel.job
+    first = unnumbered.find_where(seen => seen.channel.job == job) else panic("it was just picked")
+    sent[places.remove(first)].stamp.order = order
+    unnumbered.remove(first)
+  }
+
+  sent
+}
+
+// A frame that may or may not be allowed after `earlier`.
+fn next_frame(edit rng: Rng, earlier: [Seen]) -> Frame {
+  number = pick(edit rng, [0, 1, 2, 200])
+  channel = owner(earlier, number)
+  content: Content = match rng.below(12) {
+    0..=2 => {
+      job = pick(edit rng, job_ids)
+      name =
+        earlier.first_where(seen => seen.channel.job == job)?.name() else pick(edit rng, names).text
+      :open(Channel { job, role: pick(edit rng, Role.all) }, copy name)
+    }
+    3 => :close
+    4..=6 if channel?.role != :out => :exit(pick(edit rng, [0, 1, -9, Int.min_value()]))
+    else => :write(more_output(edit rng, stream_model.output(earlier, channel)))
+  }
+
+  ms = pick(edit rng, [0, 7, 1000, 12_345, 123_456_789])
+  Frame { number, stamp: Stamp { order: earlier.size, ms }, content }
+}
+
+fn more_output(edit rng: Rng, written: [u8]) -> List<u8> {
+  var more = List<u8>()
+  if written.last() == 0xc3 { more.push(0xa9) }
+  if written.last() == '\r' and rng.chance(0.5) { more.push('\n') }
+  for _ in 0..rng.below(5) { more.extend(pick(edit rng, words)) }
+  if rng.chance(0.5) { more.pop() }
+  more
+}
