@@ -337,6 +337,21 @@ test "another runner's view, in every style, and its files match the model" (see
   })
 }
 
+test "each kind of damage is reported, and all that came before it is shown and saved" (seed: u64)
+    with scenarios {
+  var rng = random.new(seed)
+  damage = each(Damage.all)
+  scenarios.run(
+    main,
+    autostart: false,
+    () => loop {
+      broken = other_runner.broken(edit rng, damage) else continue
+      message = "jobmux: at byte {broken.position}: {damage.message}\n"
+      return expect_read_as(edit rng, broken.stream, seen_in(broken.trusted), 3, message)
+    },
+  )
+}
+
 test "the other runner's streams often have what pack's never do" {
   var found = Map<Text, Int>()
   for seed in 0..40 {

@@ -1,6 +1,9 @@
 // Streams that another runner might send, which `pack` never does: numbers are taken over without a
 // close, output follows an exit, channels are never opened, and times go back.
+import crc
 import random { Rng }
+import ./by_hand { framed }
+import ./damage { Damage }
 import ./events { Channel, Role, Stamp }
 import ./frames { Content, Frame }
 import ./stream_model { Seen, fault_in, names, owner, seen_in }
@@ -70,4 +73,83 @@ fn more_output(edit rng: Rng, written: [u8]) -> List<u8> {
   for _ in 0..rng.below(5) { more.extend(pick(edit rng, words)) }
   if rng.chance(0.5) { more.pop() }
   more
+}
+
+// A stream, what can be trusted of it, and where the trouble starts.
+pub data Broken { stream: List<u8>, trusted: List<Frame>, position: Size }
+
+const end_mark_bytes = 6
+
+fn end_of(sent: [Frame]) -> Size { framed(sent).size - end_mark_bytes }
+
+// Returns none if this try found no way to do that damage.
+pub fn broken(edit rng: Rng, damage: Damage) -> Broken? {
+  var sent = whole(edit rng)
+  if sent.is_empty() { return none }
+
+  var stream = framed(sent)
+  at = rng.below(sent.size)
+  (start, end) = (end_of(sent[..at]), end_of(sent[..=at]))
+  match damage {
+    :not_a_stream => {
+      stream[rng.below(4)] ^= u8(rng.between(1, 255))
+      return Broken { stream, trusted: [], position: 0 }
+    }
+    :after_end => {
+      more = rng.bytes(rng.between(1, 9))
+      return Broken { stream: stream + more, trusted: sent, position: stream.size }
+    }
+    :left_out => {
+      gap = sent[at].stamp.order
+      for edit frame in sent {
+        if frame.stamp.order >= gap { frame.stamp.order += 1 }
+      }
+
+      return Broken { stream: framed(sent), trusted: sent, position: framed(sent).size }
+    }
+    :cut_short => stream.truncate(rng.between(start, end - 1))
+    :bad_checksum => if rng.chance(0.5) {
+      stream.remove_range(start, end)
+    } else {
+      stream[rng.between(start + 2, end - 1)] ^= u8(rng.between(1, 255))
+    }
+    :bad_frame => {
+      sent.insert(at, Frame { ..sent[at], content: :close })
+      stream = framed(sent)
+      garble(edit stream, sent[..=at])
+    }
+    :not_open | :reopened | :renamed | :wrong_channel | :out_of_order => {
+      sent.insert(at, try forbidden_frame(edit rng, seen_in(sent[..at]), damage))
+      stream = framed(sent)
+    }
+  }
+
+  Broken { stream, trusted: copy sent[..at], position: start }
+}
+
+// Gives the last of `sent`, which is a close, an unknown letter and the checksum to go with it.
+fn garble(edit stream: List<u8>, sent: [Frame]) {
+  start = end_of(sent[..sent.size - 1])
+  checksum_at = end_of(sent) - 4
+  stream[checksum_at - 1] = '?'
+  earlier = if sent.size == 1 { 0 } else { stream.be32(start - 4) else panic("a frame ends there") }
+  for at, byte in crc.crc32(earlier, stream[start..checksum_at]).be_bytes() {
+    stream[checksum_at + at] = byte
+  }
+}
+
+fn forbidden_frame(edit rng: Rng, earlier: [Seen], damage: Damage) -> Frame? {
+  for _ in 0..100 {
+    var frame = next_frame(edit rng, earlier)
+    frame.stamp.order = rng.below(150)
+    if rng.chance(0.2) and frame.content is :open(channel, _) {
+      frame.content = :open(channel, copy pick(edit rng, names).text)
+    } else if rng.chance(0.2) {
+      frame.content = :exit(0)
+    }
+
+    if fault_in(earlier, frame) == damage { return frame }
+  }
+
+  none
 }
