@@ -5,6 +5,7 @@ pub type JobId = Size
 
 // Each job has one channel for each role.
 pub type Role = out | err | exit
+pub type OutputRole = Role where it is not :exit
 
 pub data Channel { job: JobId, role: Role }
 

@@ -1,72 +1,174 @@
 // Turns samples into numbered events, each of which fits in a frame.
-import ./events { Action, Channel, Event, JobId, JobName, Payload, Role, Stamp }
+import ./events { Action, Channel, Event, JobId, JobName }
+import ./history { is_exit_of, is_open, output_of }
+import ./journal { Journal }
 import ./samples { InvalidSample, Sample }
 import ./turns { TurnBytes }
 
 pub type Recorder {
   running: Map<Text, JobId> = Map(),
   next_job: JobId = 1,
-  next_stamp: Stamp = Stamp { order: 0, ms: 0 },
+  pub readonly journal: Journal = Journal.new(),
 }
   // No two running jobs share an id, and an id that has ended is never given out again.
   claim every _, job in @running { job < @next_job }
   claim every a, a_job in @running {
     every b, b_job in @running { a == b or a_job != b_job }
   }
+  claim every event in @journal.events { event.channel.job < @next_job }
+  claim every _, job in @running { is_running(@journal.events, job) }
 
-pub fn Recorder.new() -> Recorder { Recorder {} }
+spec fn is_running(events: [Event], job: JobId) -> Bool {
+  is_open(events, Channel { job, role: :out })
+    and is_open(events, Channel { job, role: :err })
+    and is_open(events, Channel { job, role: :exit })
+}
+
+pub fn Recorder.new() -> Recorder {
+  claim result.journal.events.size == 0
+
+  Recorder {}
+}
+
+// The job that a sample with this name would belong to.
+pub spec fn Recorder.job_named(self, name: Str) -> JobId { @running.get(name) else @next_job }
+
+// What `sample` writes on `channel`, if it's a sample of `job`.
+pub spec fn sample_output(sample: Sample, job: JobId, channel: Channel) -> [u8] {
+  :wrote(role, output) = sample.activity else return []
+  if channel == (Channel { job, role }) { output } else { [] }
+}
 
 // A name that isn't running starts a new job, so a retry is kept apart from the first attempt.
 pub fn Recorder.record(edit self, sample: Sample, piece_bytes: TurnBytes) -> List<Event> {
-  if sample.ms < @next_stamp.ms {
-    fail InvalidSample { reason: "the time goes back from {@next_stamp.ms} to {sample.ms}" }
+  spec owner = (old self).job_named(sample.job)
+
+  claim fails == (sample.ms < old @journal.next_stamp.ms)
+  claim if fails { identical(self, old self) }
+  claim if succeeds { @journal.events == old @journal.events + result }
+  claim if succeeds { @journal.next_stamp.ms == sample.ms }
+
+  // The events hold the sample's bytes, on its own job's channel, and no others.
+  claim if succeeds {
+    every channel: Channel {
+      output_of(result, channel) == sample_output(sample, owner, channel)
+    }
   }
 
-  @next_stamp.ms = sample.ms
+  claim if succeeds {
+    every event in result { event.channel.job == owner and event.stamp.ms == sample.ms }
+  }
 
-  var steps = List<(Role, Action)>()
-  if not @running.has(sample.job) {
-    @running[sample.job] = @next_job
+  claim if succeeds {
+    every event in result {
+      if event.action is :open(name) { name == sample.job }
+    }
+  }
+
+  // Only an exit sample gives an exit code, and it always does.
+  claim if succeeds {
+    every event in result {
+      if event.action is :exit(code) { sample.activity == :exited(code) }
+    }
+  }
+
+  claim if succeeds and sample.activity is :exited(code) {
+    result.last() is some(last) and is_exit_of(last, owner, code)
+  }
+
+  // The name keeps its job until that ends, and other names keep theirs.
+  claim if succeeds {
+    @running.get(sample.job)
+      == if sample.activity is :exited(_) | :lost { none } else { some(owner) }
+  }
+
+  claim every other: Text {
+    other == sample.job or @running.get(other) == (old @running).get(other)
+  }
+
+  if sample.ms < @journal.next_stamp.ms {
+    fail InvalidSample { reason: "the time goes back from {@journal.next_stamp.ms} to {sample.ms}" }
+  }
+
+  @journal.set_time(sample.ms)
+
+  var recorded = List<Event>()
+  job = copy (@running.get(sample.job) else @next_job)
+  if job == @next_job {
+    @running[sample.job] = job
     @next_job += 1
-    for role in Role.all { steps.push((role, :open(sample.job))) }
+    recorded = start(edit @journal, job, sample.job)
   }
 
-  job = copy (@running.get(sample.job) else panic("the job has been started"))
   match sample.activity {
     :started => {}
-    :wrote(role, output) => for piece in pieces(output, piece_bytes) {
-      steps.push((role, :write(piece)))
-    }
-    :exited(code) => steps.append(ending(:exit(code)))
-    :lost => steps.append(ending(:close))
+    :wrote(role, output) =>
+      recorded.append(write(edit @journal, Channel { job, role }, output, piece_bytes))
+    :exited(code) => recorded.append(end(edit @journal, job, :exit(code)))
+    :lost => recorded.append(end(edit @journal, job, :close))
   }
 
   if sample.activity is :exited(_) | :lost { @running.swap_remove(sample.job) }
-
-  var recorded = List<Event>()
-  for (role, action) in take steps {
-    recorded.push(Event { stamp: @next_stamp, channel: Channel { job, role }, action })
-    @next_stamp.order += 1
-  }
-
   recorded
 }
 
-// The exit channel goes last, so a reader that has seen the exit code has all of the output.
-fn ending(take last: Action) -> List<(Role, Action)> {
-  [(:out, :close), (:err, :close), (:exit, last)]
+// `added` is all that happened between two states of a journal, and it all happened to `job`.
+spec fn adds(before: Journal, added: [Event], after: Journal, job: JobId) -> Bool {
+  after.events == before.events + added
+    and after.next_stamp.ms == before.next_stamp.ms
+    and every event in added {
+      event.channel.job == job and event.stamp.ms == after.next_stamp.ms
+    }
 }
 
-fn pieces(output: [u8], piece_bytes: TurnBytes) -> List<Payload> {
-  claim result.flat_map(piece => piece) == output
-  claim every piece in result { 1 <= piece.size <= piece_bytes }
+fn start(edit journal: Journal, job: JobId, name: JobName) -> List<Event> {
+  proved require every event in journal.events { event.channel.job != job }
+  claim adds(old journal, result, journal, job) and is_running(journal.events, job)
+  claim every event in result { event.action == :open(name) }
 
-  var found = List<Payload>(), at = 0
+  [
+    journal.add(Channel { job, role: :out }, :open(name)),
+    journal.add(Channel { job, role: :err }, :open(name)),
+    journal.add(Channel { job, role: :exit }, :open(name)),
+  ]
+}
+
+fn write(edit journal: Journal, to: Channel, output: [u8], piece_bytes: TurnBytes) -> List<Event> {
+  proved require to.role is not :exit and is_open(journal.events, to)
+  claim adds(old journal, result, journal, to.job)
+  claim every event in result { event.channel == to and event.action is :write(_) }
+  claim output_of(result, to) == output
+
+  // Each piece fits in a turn.
+  claim every event in result { 1 <= event.output_bytes() <= piece_bytes }
+
+  var written = List<Event>(), at = 0
   while at < output.size {
-    end = min(at + piece_bytes, output.size)
-    found.push(copy output[at..end])
-    at = end
+    invariant adds(old journal, written, journal, to.job)
+    invariant every event in written { event.channel == to and event.action is :write(_) }
+    invariant every event in written { 1 <= event.output_bytes() <= piece_bytes }
+    invariant 0 <= at <= output.size and output_of(written, to) == output[..at]
+
+    piece_end = min(at + piece_bytes, output.size)
+    written.push(journal.add(to, :write(copy output[at..piece_end])))
+    at = piece_end
   }
 
-  found
+  written
+}
+
+// The exit channel goes last, so a reader that has seen the exit code has all of the output.
+fn end(edit journal: Journal, job: JobId, take last: Action) -> List<Event> {
+  proved require is_running(journal.events, job) and last is :close | :exit(_)
+  claim adds(old journal, result, journal, job)
+  claim result.size == 3
+    and result[0].action is :close
+    and result[1].action is :close
+    and result[2].action == last
+
+  [
+    journal.add(Channel { job, role: :out }, :close),
+    journal.add(Channel { job, role: :err }, :close),
+    journal.add(Channel { job, role: :exit }, last),
+  ]
 }

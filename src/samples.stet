@@ -1,10 +1,10 @@
 // The input to `pack`: a line of JSON for each thing that a job did.
 import json { Json }
-import ./events { JobName, Role }
+import ./events { JobName, OutputRole }
 
 pub type Activity =
   | started
-  | wrote(Role, List<u8>)
+  | wrote(OutputRole, List<u8>)
   | exited(Int)
   | lost  // The job is gone, and nobody knows its exit code.
 
