@@ -38,11 +38,25 @@ pub fn decode(body: [u8]) -> Frame {
 
 pub proof fn reads_back(frame: Frame) { claim decode(encode(frame)) == frame }
 
-spec fn frame_bytes(frame: Frame) -> List<u8> {
+pub spec fn frame_bytes(frame: Frame) -> List<u8> {
+  // It's never taken for the end mark, and its size fits in two bytes.
+  claim 1 <= result.size <= 0xffff by {
+    is_short(frame.number)
+    is_short(frame.stamp.order)
+    is_short(frame.stamp.ms)
+    if frame.content is :open(channel, _) { is_short(channel.job) }
+    if frame.content is :exit(code) { is_short(leb128.zigzag(code)) }
+  }
+
   leb128.encoding(frame.number)
     + leb128.encoding(frame.stamp.order)
     + leb128.encoding(frame.stamp.ms)
     + content_bytes(frame.content)
+}
+
+proof fn is_short(n: Int) {
+  require 0 <= n < 1 << 64
+  claim leb128.encoding(n).size <= 10 by { unfold leb128.encoding(n) 10 }
 }
 
 spec fn content_bytes(content: Content) -> List<u8> {

@@ -137,7 +137,11 @@ fn receive(
   edit receiving: Receiver,
   handle: fn([Event], Roster) fails io.Error,
 ) -> Ending {
+  proved require receiving.is_sound()
+
   loop {
+    invariant receiving.is_sound()
+
     next = input.next() catch error { return :unreadable(error) }
     chunk = next else break
     var received = List<Event>()

@@ -12,7 +12,14 @@ pub type Receiver {
   arrivals: Arrivals = Arrivals {},
 }
 
-pub fn Receiver.new() -> Receiver { Receiver {} }
+// It hasn't met any damage.
+pub spec fn Receiver.is_sound(self) -> Bool { @reader.is_waiting() }
+
+pub fn Receiver.new() -> Receiver {
+  claim result.is_sound()
+
+  Receiver {}
+}
 
 // How many of the stream's bytes have been accepted.
 pub fn Receiver.position(self) -> Size { @reader.position }
@@ -20,6 +27,9 @@ pub fn Receiver.position(self) -> Size { @reader.position }
 // Appends the events that `chunk` completes, in the stream's order. If it fails, it has still
 // appended those that came before the damage.
 pub fn Receiver.feed(edit self, chunk: [u8], edit received: List<Event>) {
+  proved require @is_sound()
+  claim if succeeds { @is_sound() }
+
   @reader.feed(chunk, frame => {
     event = @demux.event_for(frame)
     @arrivals.add(event.stamp.order)
@@ -30,6 +40,8 @@ pub fn Receiver.feed(edit self, chunk: [u8], edit received: List<Event>) {
 
 // Call this when the input ends.
 pub fn Receiver.finish(self) {
+  proved require @is_sound()
+
   @reader.finish()
   if not @arrivals.ahead.is_empty() { fail Damage.left_out }
 }
