@@ -2,6 +2,8 @@
 //
 // A checksum covers the earlier frames too, so a frame that's lost, repeated or moved is noticed
 // like one that's changed. Otherwise, losing a close and an open would join two jobs' output.
+part proofs/wire
+
 import crc
 import ./damage { Damage }
 import ./frames { Frame, frame_bytes }
@@ -10,7 +12,12 @@ const header = "JMX1"
 const size_bytes = 2
 const checksum_bytes = 4
 
-// The header, and then each body with its size and checksum. A whole stream's last body is empty.
+// The stream that README.md describes: the header, these frames and the end mark.
+pub spec fn whole_stream(sent: [Frame]) -> [u8] { stream_bytes(bodies_of(sent) + [[]]) }
+
+pub spec fn bodies_of(sent: [Frame]) -> [List<u8>] { sent.map(frame => frame_bytes(frame)) }
+
+// The header, and then each body with its size and checksum.
 pub spec fn stream_bytes(bodies: [List<u8>]) -> [u8] {
   last = bodies.last() else return header.bytes
   earlier = bodies[..bodies.size - 1]
@@ -118,6 +125,23 @@ spec fn needs_more(stage: Stage, input: [u8]) -> Bool {
   }
 }
 
+spec fn Reader.pending(self) -> [u8] { @given[@position..] }
+
+// The next bytes are wrong for a header, or are too many, or are a frame's worth and no end mark.
+pub spec fn Reader.is_stuck(self) -> Bool {
+  match @stage {
+    :header => not @pending().is_prefix_of(header) and not header.bytes.is_prefix_of(@pending())
+    :frames =>
+      not needs_more(@stage, @pending()) and not wrapped(@checksum, []).is_prefix_of(@pending())
+    :ended => @pending().size > 0
+  }
+}
+
+// The next bytes are this frame's, with the right size and checksum.
+pub spec fn Reader.is_before(self, frame: Frame) -> Bool {
+  @stage is :frames and wrapped(@checksum, frame_bytes(frame)).is_prefix_of(@pending())
+}
+
 pub spec fn Reader.has_ended(self) -> Bool { @stage is :ended }
 
 pub fn Reader.new() -> Reader {
@@ -131,7 +155,7 @@ pub fn Reader.new() -> Reader {
 pub fn Reader.feed(edit self, chunk: [u8], accept: fn(Frame) fails Damage) {
   proved require @is_waiting()
   claim @given == old @given + chunk
-  claim if succeeds { @is_waiting() }
+  claim if succeeds { @is_waiting() } else { @is_stuck() }
 
   @given = proof_only(@given + chunk)
   var input = replace(edit @unread, []), at = 0
@@ -172,6 +196,7 @@ spec fn Reader.is_at(self, input: [u8]) -> Bool { @given == @accepted() + input 
 fn Reader.read_header(edit self, input: [u8]) -> Size? {
   proved require @stage is :header and @is_at(input)
   claim @given == old @given and @passed == old @passed
+  claim if fails { @is_stuck() }
   claim if succeeds and result is some(used) { used <= input.size and @is_at(input[used..]) }
   claim if succeeds and result is none { @is_at(input) and needs_more(@stage, input) }
 
@@ -185,6 +210,7 @@ fn Reader.read_header(edit self, input: [u8]) -> Size? {
 fn Reader.read_frame(edit self, input: [u8], accept: fn(Frame) fails Damage) -> Size? {
   proved require @stage is :frames and @is_at(input)
   claim @given == old @given
+  claim if fails { @is_stuck() }
   claim if succeeds and result is some(used) { used <= input.size and @is_at(input[used..]) }
   claim if succeeds and result is none { @is_at(input) and needs_more(@stage, input) }
 
