@@ -1,5 +1,11 @@
 // The words in which claims describe a list of events. None of this is built into the program.
+part proofs/history
+
 import ./events { Channel, Event, JobId }
+
+pub spec fn of_job(events: [Event], job: JobId) -> [Event] {
+  events.filter(event => event.channel.job == job)
+}
 
 // All that `events` write on `channel`, in order.
 pub spec fn output_of(events: [Event], channel: Channel) -> [u8] {
@@ -12,6 +18,10 @@ pub spec fn output_on(event: Event, channel: Channel) -> [u8] {
 
 pub spec fn is_exit_of(event: Event, job: JobId, code: Int) -> Bool {
   event.channel.job == job and event.action == :exit(code)
+}
+
+pub spec fn has_exit(events: [Event], job: JobId, code: Int) -> Bool {
+  any event in events { is_exit_of(event, job, code) }
 }
 
 pub spec fn is_open(events: [Event], channel: Channel) -> Bool {

@@ -1,10 +1,12 @@
 // Plays samples against a pipe of a given speed, and writes the frames in the order that the pipe
 // would carry them. It never waits: the only time is the samples' own.
 import ./channels { Mux }
-import ./recorder { Recorder }
+import ./events { Channel, Event, JobId }
+import ./history { has_exit, is_well_formed, of_job, output_of }
+import ./recorder { Recorder, sample_output }
 import ./samples { Sample }
-import ./turns { Turn, TurnBytes, Turns }
-import ./wire
+import ./turns { TurnBytes, Turns }
+import ./wire { bodies_of, grows_alike }
 
 // How many bytes of output the pipe carries in a millisecond.
 pub type Rate = Int where it >= 1
@@ -12,35 +14,125 @@ pub type Rate = Int where it >= 1
 pub type Packer {
   rate: Rate,
   turn_bytes: TurnBytes,
-  recorder: Recorder = Recorder.new(),
+  pub readonly recorder: Recorder = Recorder.new(),
   turns: Turns = Turns.new(),
-  mux: Mux = Mux.new(),
+  pub readonly mux: Mux = Mux.new(),
   writer: wire.Writer,
   // When the pipe is next free. Its unit is the time that one byte takes, so nothing is rounded.
   free_at: i128 = 0,
 }
+  // Each job's events have been sent or are waiting, once each and in order.
+  claim every job: JobId {
+    of_job(@mux.events, job) + @turns.unsent(job) == of_job(@recorded(), job)
+  }
+  claim is_well_formed(@mux.events)
+  // The stream has a frame for each event that was sent, and ends only when none is waiting.
+  claim @writer.bodies == bodies_of(@mux.frames) or @is_finished()
+
+pub spec fn Packer.recorded(self) -> [Event] { @recorder.journal.events }
+
+// The stream so far.
+pub spec fn Packer.written(self) -> [u8] { @writer.written() }
+
+pub spec fn Packer.is_running(self) -> Bool { @writer.bodies == bodies_of(@mux.frames) }
+
+pub spec fn Packer.is_finished(self) -> Bool {
+  @writer.bodies == bodies_of(@mux.frames) + [[]]
+    and every job: JobId { @turns.unsent(job).size == 0 }
+}
 
 // This, `add` and `finish` each append the stream's next bytes to `out`.
 pub fn Packer.start(rate: Rate, turn_bytes: TurnBytes, edit out: List<u8>) -> Packer {
+  claim result.is_running() and result.recorded().size == 0 and out == old out + result.written()
+
   Packer { rate, turn_bytes, writer: wire.Writer.start(edit out) }
 }
 
 pub fn Packer.add(edit self, sample: Sample, edit out: List<u8>) {
-  now = i128(sample.ms) * i128(@rate)
-  while @free_at < now {
-    if @turns.next(@turn_bytes) is some(turn) { @send(turn, edit out) } else { @free_at = now }
+  spec owner = (old @recorder).job_named(sample.job)
+
+  proved require @is_running()
+  claim @is_running() and grows_alike(old out, out, (old self).written(), @written())
+  claim fails == (sample.ms < old @recorder.journal.next_stamp.ms)
+
+  // The sample's bytes go on the end of its own job's channel, and no other channel changes.
+  claim if succeeds {
+    every channel: Channel {
+      output_of(@recorded(), channel)
+        == output_of((old self).recorded(), channel) + sample_output(sample, owner, channel)
+    }
   }
 
-  for event in take @recorder.record(sample, @turn_bytes) { @turns.add(event) }
+  // An exit sample gives its own job that code, and nothing else gives one.
+  claim if succeeds {
+    every job: JobId {
+      every code: Int {
+        has_exit(@recorded(), job, code)
+          == (has_exit((old self).recorded(), job, code)
+            or (job == owner and sample.activity == :exited(code)))
+      }
+    }
+  }
+
+  now = i128(sample.ms) * i128(@rate)
+  while @free_at < now {
+    invariant @is_running() and grows_alike(old out, out, (old self).written(), @written())
+    invariant identical(@recorder, old @recorder)
+
+    if not @send_turn(edit out) { @free_at = now }
+  }
+
+  spec earlier = @recorded()
+  added = @recorder.record(sample, @turn_bytes)
+  spec all_added = added
+  for at, event in take added {
+    invariant every job: JobId {
+      of_job(@mux.events, job) + @turns.unsent(job) == of_job(earlier + all_added[..at], job)
+    }
+
+    @turns.add(event)
+  }
 }
 
 // Sends all that's still waiting. A job that's still running gets no exit frame.
 pub fn Packer.finish(edit self, edit out: List<u8>) {
-  while @turns.next(@turn_bytes) is some(turn) { @send(turn, edit out) }
+  proved require @is_running()
+  claim @is_finished() and grows_alike(old out, out, (old self).written(), @written())
+  claim @recorded() == (old self).recorded()
+
+  while @send_turn(edit out) {
+    invariant @is_running() and grows_alike(old out, out, (old self).written(), @written())
+    invariant identical(@recorder, old @recorder)
+  }
+
   @writer.finish(edit out)
 }
 
-fn Packer.send(edit self, take turn: Turn, edit out: List<u8>) {
+// Returns false if no job is busy.
+fn Packer.send_turn(edit self, edit out: List<u8>) -> Bool {
+  proved require @is_running()
+  claim @is_running() and grows_alike(old out, out, (old self).written(), @written())
+  claim identical(@recorder, old @recorder)
+  claim result or every job: JobId { @turns.unsent(job).size == 0 }
+
+  var turn = @turns.next(@turn_bytes) else return false
+  spec sending = turn.events
+  spec job = turn.job
+  prove every event in sending { of_job(@recorded(), job).has(event) }
   @free_at += i128(turn.output_bytes)
-  for event in take turn.events { @writer.put(edit out, @mux.frame_for(event)) }
+  for at, event in take turn.events {
+    invariant @mux.events == old @mux.events + sending[..at] and is_well_formed(@mux.events)
+    invariant of_job(@mux.events, job) == of_job(old @mux.events, job) + sending[..at]
+    invariant every other: JobId {
+      other == job or of_job(@mux.events, other) == of_job(old @mux.events, other)
+    }
+
+    invariant @writer.bodies == bodies_of(@mux.frames)
+    invariant grows_alike(old out, out, (old @writer).written(), @writer.written())
+
+    proof history.may_overtake(@recorded(), @mux.events, event)
+    @writer.put(edit out, @mux.frame_for(event))
+  }
+
+  true
 }

@@ -18,7 +18,7 @@ pub data Turn { job: JobId, events: List<Event>, output_bytes: Size }
 
 pub fn Turns.new() -> Turns { Turns {} }
 
-spec fn Turns.unsent(self, job: JobId) -> [Event] {
+pub spec fn Turns.unsent(self, job: JobId) -> [Event] {
   if @waiting.get(job) is some(queue) { queue.items() } else { [] }
 }
 
