@@ -10,9 +10,10 @@ fn sent(rate: Rate, given: [Sample]) -> Text {
   packer.finish(edit stream)
 
   var reader = wire.Reader.new(), pieces = List<Text>()
-  reader.feed(stream, frame => {
+  reader.add(stream)
+  while reader.next() is some(frame) {
     if frame.content is :write(payload) { pieces.push(payload.utf8_lossy()) }
-  })
+  }
 
   reader.finish()
   pieces.join(" ")

@@ -30,12 +30,13 @@ pub fn Receiver.feed(edit self, chunk: [u8], edit received: List<Event>) {
   proved require @is_sound()
   claim if succeeds { @is_sound() }
 
-  @reader.feed(chunk, frame => {
+  @reader.add(chunk)
+  while @reader.next() is some(frame) {
     event = @demux.event_for(frame)
     @arrivals.add(event.stamp.order)
     @roster.accept(event)
     received.push(event)
-  })
+  }
 }
 
 // Call this when the input ends.

@@ -85,20 +85,24 @@ fn Writer.put_body(edit self, edit out: List<u8>, body: [u8]) {
 type Stage = header | frames | ended
 
 pub type Reader {
-  pub readonly position: Size = 0,  // How many bytes have been accepted.
-  unread: List<u8> = [],
+  // Where the last frame that `next` returned starts, or else where `next` stopped.
+  pub readonly position: Size = 0,
+  buffer: List<u8> = [],
+  at: Size = 0,       // How much of the buffer has been accepted,
+  dropped: Size = 0,  // and how many bytes came before it.
   checksum: u32 = 0,
   stage: Stage = :header,
-  pub readonly given: ProofOnly<List<u8>> = proof_only([]),      // All that `feed` has been given.
-  pub readonly passed: ProofOnly<List<Frame>> = proof_only([]),  // The frames that were accepted,
+  pub readonly given: ProofOnly<List<u8>> = proof_only([]),      // All that `add` has been given.
+  pub readonly passed: ProofOnly<List<Frame>> = proof_only([]),  // The frames that `next` returned,
   bodies: ProofOnly<List<List<u8>>> = proof_only([]),            // and their bodies.
 }
   // What it has accepted is the start of its input, and has every size and checksum right.
-  claim @accepted().is_prefix_of(@given) and @position == @accepted().size
+  claim @at <= @buffer.size and @given == @accepted() + @pending()
+  claim @dropped + @at == @accepted().size
   claim @stage is :ended or @checksum == checksum_of(@bodies)
   claim @stage is not :header or @bodies.size == 0
   claim @bodies.size == @passed.size
-  claim every at, body in @bodies { 1 <= body.size <= 0xffff and reads_as(body, @passed[at]) }
+  claim every i, body in @bodies { 1 <= body.size <= 0xffff and reads_as(body, @passed[i]) }
 
 spec fn reads_as(body: [u8], found: Frame) -> Bool {
   every frame: Frame { body != frame_bytes(frame) or found == frame }
@@ -112,34 +116,30 @@ spec fn Reader.accepted(self) -> [u8] {
   }
 }
 
-// It hasn't failed, and it's holding on to less than a frame.
+spec fn Reader.pending(self) -> [u8] { @buffer[min(@at, @buffer.size)..] }
+
+// It's holding on to less than a frame.
 pub spec fn Reader.is_waiting(self) -> Bool {
-  @given == @accepted() + @unread and needs_more(@stage, @unread)
-}
-
-spec fn needs_more(stage: Stage, input: [u8]) -> Bool {
-  match stage {
-    :header => input.size < 4
-    :frames => input.size < 2 or input.size < 2 + 256 * input[0] + input[1] + 4
-    :ended => input.size == 0
-  }
-}
-
-spec fn Reader.pending(self) -> [u8] { @given[@position..] }
-
-// The next bytes are wrong for a header, or are too many, or are a frame's worth and no end mark.
-pub spec fn Reader.is_stuck(self) -> Bool {
+  rest = @pending()
   match @stage {
-    :header => not @pending().is_prefix_of(header) and not header.bytes.is_prefix_of(@pending())
-    :frames =>
-      not needs_more(@stage, @pending()) and not wrapped(@checksum, []).is_prefix_of(@pending())
-    :ended => @pending().size > 0
+    :header => rest.size < 4
+    :frames => rest.size < 2 or rest.size < 2 + 256 * rest[0] + rest[1] + 4
+    :ended => rest.size == 0
   }
 }
 
-// The next bytes are this frame's, with the right size and checksum.
-pub spec fn Reader.is_before(self, frame: Frame) -> Bool {
-  @stage is :frames and wrapped(@checksum, frame_bytes(frame)).is_prefix_of(@pending())
+// The next bytes aren't what a writer could have put there.
+pub spec fn Reader.is_at_damage(self) -> Bool {
+  rest = @pending()
+  match @stage {
+    :header => not rest.is_prefix_of(header) and not header.bytes.is_prefix_of(rest)
+    :frames => not @is_waiting()
+      and not wrapped(@checksum, []).is_prefix_of(rest)
+      and every frame: Frame {
+        not wrapped(@checksum, frame_bytes(frame)).is_prefix_of(rest)
+      }
+    :ended => rest.size > 0
+  }
 }
 
 pub spec fn Reader.has_ended(self) -> Bool { @stage is :ended }
@@ -150,35 +150,34 @@ pub fn Reader.new() -> Reader {
   Reader {}
 }
 
-// Takes the stream's next bytes, which may end anywhere, and passes on each frame that they
-// complete. After a failure, `position` is where the trouble starts, and the reader is of no use.
-pub fn Reader.feed(edit self, chunk: [u8], accept: fn(Frame) fails Damage) {
-  proved require @is_waiting()
-  claim @given == old @given + chunk
-  claim if succeeds { @is_waiting() } else { @is_stuck() }
+// Takes the stream's next bytes, which may end anywhere.
+pub fn Reader.add(edit self, chunk: [u8]) {
+  claim @given == old @given + chunk and @passed == old @passed
 
+  @buffer.remove_range(0, @at)
+  @dropped += @at
+  @at = 0
+  @buffer.extend(chunk)
   @given = proof_only(@given + chunk)
-  var input = replace(edit @unread, []), at = 0
-  input.extend(chunk)
-  while at < input.size {
-    invariant 0 <= at <= input.size and @given == @accepted() + input[at..]
-    invariant @given == old @given + chunk
-
-    rest = input[at..]
-    used = match @stage {
-      :header => @read_header(rest)
-      :frames => @read_frame(rest, accept)
-      :ended => fail Damage.after_end
-    }
-
-    at += used else break
-  }
-
-  input.remove_range(0, at)
-  @unread = input
 }
 
-// Call this when the input ends.
+// Returns none if it needs more bytes. It never gets past damage.
+pub fn Reader.next(edit self) -> Frame? {
+  claim @given == old @given
+  claim @passed
+    == if succeeds and result is some(frame) { old @passed + [frame] } else { old @passed }
+  claim if succeeds and result is none { @is_waiting() }
+  claim if fails { @is_at_damage() }
+
+  if @stage is :header and not @read_header() { return none }
+  @position = @dropped + @at
+  if @stage is :frames and @read_frame() is some(frame) { return frame }
+  @position = @dropped + @at
+  if @stage is :ended and @at < @buffer.size { fail Damage.after_end }
+  none
+}
+
+// Call this when the input ends, and `next` has returned none.
 pub fn Reader.finish(self) {
   proved require @is_waiting()
   claim succeeds == @has_ended()
@@ -189,48 +188,48 @@ pub fn Reader.finish(self) {
   if @stage is not :ended { fail Damage.cut_short }
 }
 
-// `input` is all that hasn't been accepted.
-spec fn Reader.is_at(self, input: [u8]) -> Bool { @given == @accepted() + input }
-
-// This and `read_frame` return how many bytes they used, or none if they need more.
-fn Reader.read_header(edit self, input: [u8]) -> Size? {
-  proved require @stage is :header and @is_at(input)
+// Returns false if it needs more bytes.
+fn Reader.read_header(edit self) -> Bool {
+  proved require @stage is :header
   claim @given == old @given and @passed == old @passed
-  claim if fails { @is_stuck() }
-  claim if succeeds and result is some(used) { used <= input.size and @is_at(input[used..]) }
-  claim if succeeds and result is none { @is_at(input) and needs_more(@stage, input) }
+  claim if fails { @is_at_damage() } else if result { @stage is :frames } else { @is_waiting() }
 
+  input = @buffer[@at..]
   if not header.bytes.starts_with(input.first_items(header.size)) { fail Damage.not_a_stream }
-  if input.size < header.size { return none }
+  if input.size < header.size { return false }
   @stage = :frames
-  @position += header.size
-  header.size
+  @at += header.size
+  true
 }
 
-fn Reader.read_frame(edit self, input: [u8], accept: fn(Frame) fails Damage) -> Size? {
-  proved require @stage is :frames and @is_at(input)
+// Returns none if it needs more bytes, or has read the end mark.
+fn Reader.read_frame(edit self) -> Frame? {
+  proved require @stage is :frames
   claim @given == old @given
-  claim if fails { @is_stuck() }
-  claim if succeeds and result is some(used) { used <= input.size and @is_at(input[used..]) }
-  claim if succeeds and result is none { @is_at(input) and needs_more(@stage, input) }
+  claim @passed
+    == if succeeds and result is some(frame) { old @passed + [frame] } else { old @passed }
+  claim if succeeds and result is none { @stage is :ended or @is_waiting() }
+  claim if fails { @is_at_damage() }
 
+  input = @buffer[@at..]
   body_end = size_bytes + Int(try input.be16(0))
   checksum = try input.be32(body_end)
-  if checksum != crc.crc32(@checksum, input[..body_end]) { fail Damage.bad_checksum }
-
   body = input[size_bytes..body_end]
   prove input[..body_end] == sized(body)
+  if checksum != crc.crc32(@checksum, input[..body_end]) { fail Damage.bad_checksum }
+
   prove input[..body_end + checksum_bytes] == wrapped(@checksum, body)
+  var found: Frame? = none
   if body.is_empty() {
     @stage = :ended
   } else {
     frame = frames.decode(body) catch _ { fail Damage.bad_frame }
-    accept(frame)
     @passed = proof_only(@passed + [frame])
     @bodies = proof_only(@bodies + [body])
+    found = frame
   }
 
   @checksum = checksum
-  @position += body_end + checksum_bytes
-  body_end + checksum_bytes
+  @at += body_end + checksum_bytes
+  found
 }

@@ -31,7 +31,11 @@ fn joined(lists: [List<u8>]) -> List<u8> { lists.flat_map(list => copy list) }
 fn read_all(stream: [u8], chunk_size: Size = 1000) -> (List<Frame>, Damage?) {
   var reader = Reader.new(), found = List<Frame>()
   {
-    for chunk in stream.chunks(chunk_size) { reader.feed(chunk, next => found.push(next)) }
+    for chunk in stream.chunks(chunk_size) {
+      reader.add(chunk)
+      while reader.next() is some(next) { found.push(next) }
+    }
+
     reader.finish()
   } catch damage {
     return (found, damage)

@@ -2,13 +2,13 @@
 part of wire
 
 // A reader that's given the start of a whole stream has passed on the start of its frames. It has
-// ended only if it was given the last byte, and it stops only at a frame that its caller refuses.
+// ended only if it was given the last byte, and it finds no damage.
 pub proof fn Reader.follows(self, sent: [Frame]) {
   require @given.is_prefix_of(whole_stream(sent))
   claim @passed.is_prefix_of(sent)
   claim if @has_ended() { @given == whole_stream(sent) and @passed == sent }
   claim if @is_waiting() and @given == whole_stream(sent) { @has_ended() }
-  claim if @is_stuck() { @passed.size < sent.size and @is_before(sent[@passed.size]) }
+  claim not @is_at_damage()
 
   all = bodies_of(sent) + [[]]
   prove every body in all { body.size <= 0xffff }
