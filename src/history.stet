@@ -24,6 +24,17 @@ pub spec fn has_exit(events: [Event], job: JobId, code: Int) -> Bool {
   any event in events { is_exit_of(event, job, code) }
 }
 
+pub spec fn has_order(events: [Event], order: Int) -> Bool {
+  any event in events { event.stamp.order == order }
+}
+
+// No order is left out below one that's there.
+pub spec fn has_no_gaps(events: [Event]) -> Bool {
+  every event in events {
+    every order in 0..event.stamp.order { has_order(events, order) }
+  }
+}
+
 pub spec fn is_open(events: [Event], channel: Channel) -> Bool {
   (any event in events { event.channel == channel and event.action is :open(_) })
     and (every event in events {
@@ -62,4 +73,9 @@ pub spec fn is_well_formed(events: [Event]) -> Bool {
   last = events.last() else return true
   earlier = events[..events.size - 1]
   is_well_formed(earlier) and can_follow(earlier, last) and is_on_open_channel(earlier, last)
+}
+
+// A reader accepts these events in this order, and no others.
+pub spec fn is_acceptable(earlier: [Event], event: Event) -> Bool {
+  can_follow(earlier, event) and not has_order(earlier, event.stamp.order)
 }

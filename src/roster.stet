@@ -1,6 +1,7 @@
 // The jobs that a stream has mentioned, and which of them have finished.
 import ./damage { Damage }
-import ./events { Event, JobId, JobName, Role }
+import ./events { Channel, Event, JobId, JobName, Role }
+import ./history { can_follow, has_exit }
 
 pub type Job {
   pub readonly name: JobName,
@@ -9,18 +10,51 @@ pub type Job {
   last_order: Size,
 }
 
-pub type Roster { pub readonly jobs: Map<JobId, Job> = Map() }
+pub type Roster {
+  pub readonly jobs: Map<JobId, Job> = Map(),
+  pub readonly events: ProofOnly<List<Event>> = proof_only([]),  // All that it has accepted.
+}
+  claim every event in @events {
+    @jobs.get(event.channel.job) is some(job) and job.covers(event)
+  }
+  claim every id, job in @jobs { job.comes_from(@events, id) }
+
+// The job's record takes account of this event of its own.
+spec fn Job.covers(self, event: Event) -> Bool {
+  event.stamp.order <= @last_order and match event.action {
+    :open(name) => name == @name and @opened.has(event.channel.role)
+    :exit(_) => @exit_code is not none
+    :write(_) | :close => true
+  }
+}
+
+// The job's record has nothing that its events don't say.
+spec fn Job.comes_from(self, all: [Event], id: JobId) -> Bool {
+  (any event in all { event.channel.job == id and event.stamp.order == @last_order })
+    and (any event in all { event.channel.job == id and event.action == :open(@name) })
+    and (every role in @opened {
+      any event in all {
+        event.channel == (Channel { job: id, role }) and event.action is :open(_)
+      }
+    })
+    and (if @exit_code is some(code) { has_exit(all, id, code) } else { true })
+}
 
 pub fn Roster.new() -> Roster {
-  claim result.jobs.is_empty()
+  claim result.jobs.is_empty() and result.events.size == 0
 
   Roster {}
 }
 
-spec fn Roster.exit_code(self, id: JobId) -> Int? { @jobs.get(id)?.exit_code }
+pub spec fn Roster.exit_code(self, id: JobId) -> Int? { @jobs.get(id)?.exit_code }
 
 // Fails if the event can't follow its job's earlier ones.
 pub fn Roster.accept(edit self, event: Event) {
+  claim succeeds
+    == (can_follow(old @events, event)
+      and (event.action is :open(_) or (old @jobs).has(event.channel.job)))
+  claim @events == if succeeds { old @events + [event] } else { old @events }
+
   // A job is listed from its first event on.
   claim every id: JobId {
     @jobs.has(id) == ((old @jobs).has(id) or (succeeds and id == event.channel.job))
@@ -48,6 +82,8 @@ pub fn Roster.accept(edit self, event: Event) {
     :open(name) = event.action else fail Damage.not_open
     @jobs[event.channel.job] = Job { name, opened: [role], last_order: event.stamp.order }
   }
+
+  @events = proof_only(@events + [event])
 }
 
 fn Job.follow(edit self, event: Event) {
