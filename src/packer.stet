@@ -1,5 +1,7 @@
 // Plays samples against a pipe of a given speed, and writes the frames in the order that the pipe
 // would carry them. It never waits: the only time is the samples' own.
+part proofs/packer
+
 import ./channels { Mux }
 import ./events { Channel, Event, JobId }
 import ./history { has_exit, is_well_formed, of_job, output_of }

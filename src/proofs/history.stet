@@ -30,3 +30,32 @@ pub proof fn same_members(a: [Event], b: [Event], job: JobId) {
   prove every event in a { event.channel.job != job or of_job(b, job).has(event) }
   prove every event in b { event.channel.job != job or of_job(a, job).has(event) }
 }
+
+pub proof fn each_can_follow(events: [Event], at: Int) {
+  require is_well_formed(events) and 0 <= at < events.size
+  claim can_follow(events[..at], events[at])
+
+  if at < events.size - 1 { each_can_follow(events[..events.size - 1], at) }
+}
+
+pub proof fn starts_alike(a: [Event], b: [Event], channel: Channel) {
+  spec job = channel.job
+
+  require of_job(a, job).is_prefix_of(of_job(b, job))
+
+  claim output_of(a, channel).is_prefix_of(output_of(b, channel))
+
+  ignores_other_jobs(a, channel)
+  ignores_other_jobs(b, channel)
+  prove of_job(b, job) == of_job(a, job) + of_job(b, job)[of_job(a, job).size..]
+}
+
+proof fn ignores_other_jobs(events: [Event], channel: Channel) {
+  claim output_of(events, channel) == output_of(of_job(events, channel.job), channel)
+
+  filter_flat_map(
+    events,
+    event => event.channel.job == channel.job,
+    event => output_on(event, channel),
+  )
+}
