@@ -109,56 +109,80 @@ fn write_stream(edit input: io.Reader, options: PackOptions, write: fn([u8]) fai
 fn unpack(source: Path?, folder: Path) -> u8 {
   var input = io.reader_or_stdin(source), receiving = Receiver.new()
   var unpacking = Unpacker.open(folder)
-  ending = receive(edit input, edit receiving, (received, jobs) => unpacking.write(received, jobs))
-  io.with_stdout(print => print(view.summary(receiving.roster)))
-  conclude(ending, receiving)
+  loop {
+    invariant receiving.is_sound()
+
+    var received = List<Event>()
+    progress = receive(edit input, edit receiving, edit received)
+    unpacking.write(received, receiving.roster)
+    ending = progress else continue
+    io.with_stdout(print => print(view.summary(receiving.roster)))
+    return conclude(ending, receiving)
+  }
 }
 
 fn show(source: Path?, style: Style) -> u8 {
-  var input = io.reader_or_stdin(source), receiving = Receiver.new()
-  var viewing = View.new(style), ending = Ending.whole
-  io.with_stdout(print => {
-    ending = receive(edit input, edit receiving, (received, jobs) => {
-      for event in received { viewing.add(event, jobs, print) }
-    })
-
-    viewing.finish(receiving.roster, print)
-  })
-
+  var input = io.reader_or_stdin(source)
+  var receiving = Receiver.new()
+  var ending = Ending.damaged(:cut_short)
+  io.with_stdout(print => (ending, receiving) = print_view(edit input, style, print))
   conclude(ending, receiving)
+}
+
+fn print_view(
+  edit input: io.Reader,
+  style: Style,
+  print: fn([u8]) fails io.Error,
+) -> (Ending, Receiver) {
+  claim if succeeds { is_true_of(result.0, result.1) }
+
+  var receiving = Receiver.new(), viewing = View.new(style)
+  loop {
+    invariant receiving.is_sound()
+
+    var received = List<Event>()
+    progress = receive(edit input, edit receiving, edit received)
+    for event in received { viewing.add(event, receiving.roster, print) }
+    ending = progress else continue
+    viewing.finish(receiving.roster, print)
+    return (ending, receiving)
+  }
 }
 
 // How reading a stream ended. It's no failure, since what came before still has to be shown.
 type Ending = whole | damaged(Damage) | unreadable(io.Error)
 
-// Passes on the events in batches as they arrive, so that a running build can be followed.
-fn receive(
-  edit input: io.Reader,
-  edit receiving: Receiver,
-  handle: fn([Event], Roster) fails io.Error,
-) -> Ending {
-  proved require receiving.is_sound()
+spec fn is_true_of(ending: Ending, receiving: Receiver) -> Bool {
+  ending is not :whole or receiving.is_whole()
+}
 
-  loop {
-    invariant receiving.is_sound()
+// Reads whatever has arrived, so that a running build can be followed. Returns none if there may be
+// more.
+fn receive(edit input: io.Reader, edit receiving: Receiver, edit received: List<Event>) -> Ending? {
+  proved require receiving.is_sound() and received.is_empty()
+  claim receiving.events() == (old receiving).events() + received
+  claim if result is some(ending) { is_true_of(ending, receiving) } else { receiving.is_sound() }
 
-    next = input.next() catch error { return :unreadable(error) }
-    chunk = next else break
-    var received = List<Event>()
-    receiving.feed(chunk, edit received) catch found {
-      handle(received, receiving.roster)
-      return :damaged(found)
-    }
+  // A stream isn't whole until the input has ended.
+  claim if result is some(:whole) { io.Reader.next returned none }
 
-    handle(received, receiving.roster)
+  next = input.next() catch error { return :unreadable(error) }
+  chunk = next else {
+    receiving.finish() catch found { return :damaged(found) }
+    return :whole
   }
 
-  receiving.finish() catch found { return :damaged(found) }
-  :whole
+  receiving.feed(chunk, edit received) catch found { return :damaged(found) }
+  none
 }
 
 // Reports what went wrong with the stream, if anything, and returns the exit code.
 fn conclude(ending: Ending, receiving: Receiver) -> u8 {
+  proved require is_true_of(ending, receiving)
+
+  // A stream that was cut short or damaged never passes for a whole one.
+  claim if result <= 1 { receiving.is_whole() }
+  claim (result <= 1) == (ending is :whole)
   claim (result == 0)
     == (ending is :whole and every _, job in receiving.roster.jobs { job.exit_code is not none })
 
