@@ -28,6 +28,12 @@ pub spec fn has_order(events: [Event], order: Int) -> Bool {
   any event in events { event.stamp.order == order }
 }
 
+pub spec fn is_in_order(events: [Event]) -> Bool {
+  every j in 0..events.size {
+    every i in 0..j { events[i].stamp.order < events[j].stamp.order }
+  }
+}
+
 // No order is left out below one that's there.
 pub spec fn has_no_gaps(events: [Event]) -> Bool {
   every event in events {

@@ -139,10 +139,18 @@ fn print_view(
   var receiving = Receiver.new(), viewing = View.new(style)
   loop {
     invariant receiving.is_sound()
+    invariant viewing.is_up_to_date() and viewing.arrived == receiving.events()
 
     var received = List<Event>()
     progress = receive(edit input, edit receiving, edit received)
-    for event in received { viewing.add(event, receiving.roster, print) }
+    for at, event in received {
+      invariant viewing.is_up_to_date() and viewing.arrived + received[at..] == receiving.events()
+
+      prove receiving.events()[..viewing.arrived.size] == viewing.arrived
+      prove receiving.events()[viewing.arrived.size] == event
+      viewing.add(event, receiving.roster, print)
+    }
+
     ending = progress else continue
     viewing.finish(receiving.roster, print)
     return (ending, receiving)

@@ -2,6 +2,7 @@
 import cli
 import ./escape
 import ./events { Channel, Event, JobId }
+import ./history { has_order, is_in_order }
 import ./lines { Lines }
 import ./roster { Roster }
 import ./timeline { Timeline }
@@ -19,21 +20,62 @@ pub type View {
   timeline: Timeline = Timeline.new(),
   lines: Lines = Lines.new(),
   now_ms: Size = 0,  // The time of the last event that was shown.
+  pub readonly arrived: ProofOnly<List<Event>> = proof_only([]),  // All that `add` has been given.
+  shown: ProofOnly<List<Event>> = proof_only([]),
 }
 
-pub fn View.new(style: Style) -> View { View { style } }
+// It has shown every event that it can, which is so after each `add` that succeeds.
+pub spec fn View.is_up_to_date(self) -> Bool { @keeps_order() and not @timeline.is_ready() }
+
+spec fn View.keeps_order(self) -> Bool {
+  if @style.as_sent {
+    @shown == @arrived and every event: Event { not @timeline.has(event) }
+  } else {
+    @shown == @timeline.released
+      and every event: Event { @timeline.has(event) == @arrived.has(event) }
+  }
+}
+
+pub fn View.new(style: Style) -> View {
+  claim result.is_up_to_date() and result.arrived.size == 0
+
+  View { style }
+}
 
 // Prints the lines that are ready, now that `event` has arrived.
 pub fn View.add<E>(edit self, take event: Event, jobs: Roster, print: fn([u8]) fails E) {
+  proved require @is_up_to_date() and not has_order(@arrived, event.stamp.order)
+  claim if succeeds { @is_up_to_date() and @arrived == old @arrived + [event] }
+
+  @arrived = proof_only(@arrived + [event])
   if @style.as_sent { return @show(event, jobs, print) }
   @timeline.add(event)
-  while @timeline.next() is some(next) { @show(next, jobs, print) }
+  while @timeline.next() is some(next) {
+    invariant @keeps_order() and not @style.as_sent and @arrived == old @arrived + [old event]
+
+    @show(next, jobs, print)
+  }
 }
 
 // Prints all that was held back, and then names the unfinished jobs. Call it however the stream
 // ends.
 pub fn View.finish<E>(edit self, jobs: Roster, print: fn([u8]) fails E) {
-  for event in @timeline.take_rest() { @show(event, jobs, print) }
+  proved require @is_up_to_date() and @arrived == jobs.events
+
+  // Every event is shown once, in the order of writing, or for `as_sent`, of arriving.
+  claim if succeeds and @style.as_sent { @shown == jobs.events }
+  claim if succeeds and not @style.as_sent {
+    is_in_order(@shown) and every event: Event { @shown.has(event) == jobs.events.has(event) }
+  }
+
+  rest = @timeline.take_rest()
+  prove if @style.as_sent and rest.first() is some(event) { (@timeline.released + rest).has(event) }
+  for at, event in rest {
+    invariant @shown == old @shown + rest[..at] and @style == old @style
+
+    @show(event, jobs, print)
+  }
+
   for job, _ in jobs.jobs {
     @show_half_line(Channel { job, role: :out }, jobs, print)
     @show_half_line(Channel { job, role: :err }, jobs, print)
@@ -45,6 +87,10 @@ pub fn View.finish<E>(edit self, jobs: Roster, print: fn([u8]) fails E) {
 }
 
 fn View.show<E>(edit self, event: Event, jobs: Roster, print: fn([u8]) fails E) {
+  claim @shown == old @shown + [event]
+  claim @style == old @style and @arrived == old @arrived and identical(@timeline, old @timeline)
+
+  @shown = proof_only(@shown + [event])
   @now_ms = event.stamp.ms
   channel = event.channel
   match event.action {
