@@ -8,9 +8,10 @@ import ./packer { Packer, Rate }
 import ./receiver { Receiver }
 import ./roster { Roster }
 import ./samples { InvalidSample }
+import ./screen { Style }
 import ./turns { TurnBytes }
 import ./unpacker { Unpacker }
-import ./view { Style, View }
+import ./view { View }
 
 // Carries many jobs' output over one pipe.
 type Command =

@@ -3,7 +3,7 @@
 import ./damage { Damage }
 import ./events { Channel, JobId, Role }
 import ./frames { Frame }
-import ./view { Style }
+import ./screen { Style }
 
 pub data Name { text: Str, shown: Str, in_file: Str }
 
