@@ -1,7 +1,7 @@
 // The jobs that a stream has mentioned, and which of them have finished.
 import ./damage { Damage }
 import ./events { Channel, Event, JobId, JobName, Role }
-import ./history { can_follow, has_exit }
+import ./history { agrees_with, can_follow, has_exit, suits_its_channel }
 
 pub type Job {
   pub readonly name: JobName,
@@ -16,6 +16,10 @@ pub type Roster {
 }
   claim every event in @events {
     @jobs.get(event.channel.job) is some(job) and job.covers(event)
+  }
+  claim every event in @events { suits_its_channel(event) }
+  claim every j, event in @events {
+    every i in 0..j { agrees_with(@events[i], event) }
   }
   claim every id, job in @jobs { job.comes_from(@events, id) }
 
