@@ -34,6 +34,15 @@ pub spec fn is_in_order(events: [Event]) -> Bool {
   }
 }
 
+pub spec fn keeps_jobs_in_order(events: [Event]) -> Bool {
+  every j in 0..events.size {
+    every i in 0..j {
+      events[i].channel.job != events[j].channel.job
+        or events[i].stamp.order < events[j].stamp.order
+    }
+  }
+}
+
 // No order is left out below one that's there.
 pub spec fn has_no_gaps(events: [Event]) -> Bool {
   every event in events {

@@ -137,6 +137,11 @@ fn print_view(
 ) -> (Ending, Receiver) {
   claim if succeeds { is_true_of(result.0, result.1) }
 
+  // However the stream ends, the view is finished, with every event that was received.
+  claim if succeeds {
+    any View.finish(_, jobs, _) returned _ { jobs.events == result.1.events() }
+  }
+
   var receiving = Receiver.new(), viewing = View.new(style)
   loop {
     invariant receiving.is_sound()

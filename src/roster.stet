@@ -1,7 +1,7 @@
 // The jobs that a stream has mentioned, and which of them have finished.
 import ./damage { Damage }
 import ./events { Channel, Event, JobId, JobName, Role }
-import ./history { agrees_with, can_follow, has_exit, suits_its_channel }
+import ./history { can_follow, has_exit, keeps_jobs_in_order, suits_its_channel }
 
 pub type Job {
   pub readonly name: JobName,
@@ -18,9 +18,7 @@ pub type Roster {
     @jobs.get(event.channel.job) is some(job) and job.covers(event)
   }
   claim every event in @events { suits_its_channel(event) }
-  claim every j, event in @events {
-    every i in 0..j { agrees_with(@events[i], event) }
-  }
+  claim keeps_jobs_in_order(@events)
   claim every id, job in @jobs { job.comes_from(@events, id) }
 
 // The job's record takes account of this event of its own.
@@ -51,6 +49,12 @@ pub fn Roster.new() -> Roster {
 }
 
 pub spec fn Roster.exit_code(self, id: JobId) -> Int? { @jobs.get(id)?.exit_code }
+
+// The job has been heard of, and its exit frame hasn't come.
+pub spec fn lacks_exit(all: [Event], id: JobId) -> Bool {
+  (any event in all { event.channel.job == id })
+    and every event in all { event.channel.job != id or event.action is not :exit(_) }
+}
 
 // Fails if the event can't follow its job's earlier ones.
 pub fn Roster.accept(edit self, event: Event) {
@@ -112,6 +116,7 @@ pub fn Roster.name_of(self, id: JobId) -> Str {
 
 pub fn Roster.unfinished(self) -> List<JobId> {
   claim every id: JobId { result.has(id) == (@jobs.has(id) and @exit_code(id) is none) }
+  claim every id: JobId { result.has(id) == lacks_exit(@events, id) }
 
   @jobs.filter_map((id, job) => if job.exit_code is none { id } else { none })
 }

@@ -29,7 +29,11 @@ pub type Screen {
   printed: ProofOnly<List<u8>> = proof_only([]),             // and the bytes that it took.
 }
 
-pub fn Screen.new(style: Style) -> Screen { Screen { style } }
+pub fn Screen.new(style: Style) -> Screen {
+  claim result.style == style and result.rows.size == 0
+
+  Screen { style }
+}
 
 // Prints a line for each of `texts`.
 pub fn Screen.print<E>(
@@ -39,7 +43,7 @@ pub fn Screen.print<E>(
   jobs: Roster,
   print: fn([u8]) fails E,
 ) {
-  proved require jobs.jobs.has(label.job)
+  proved require jobs.jobs.has(label.job) and every text in texts { not text.has('\n') }
   claim @style == old @style
   claim if succeeds { @rows == old @rows + labeled(label, texts) }
   claim if succeeds {

@@ -1,10 +1,11 @@
 // The combined view: every job's lines, whole and labeled.
 import ./escape { escaped_from }
 import ./events { Channel, Event, JobId }
-import ./history { has_order, is_in_order }
+import ./history { has_order, is_in_order, output_of }
 import ./lines { Lines }
-import ./roster { Job, Roster }
-import ./screen { Label, Screen, Style }
+import ./roster { Job, Roster, lacks_exit }
+import ./rows { half_line_after, half_row, rows_for, shows_unfinished, text_of }
+import ./screen { Label, Row, Screen, Style }
 import ./timeline { Timeline }
 
 pub type View {
@@ -17,7 +18,15 @@ pub type View {
 }
 
 // It has shown every event that it can, which is so after each `add` that succeeds.
-pub spec fn View.is_up_to_date(self) -> Bool { @keeps_order() and not @timeline.is_ready() }
+pub spec fn View.is_up_to_date(self) -> Bool {
+  @keeps_order() and @has_printed() and not @timeline.is_ready()
+}
+
+// It has printed just the rows that the events so far have finished, and holds the half lines.
+spec fn View.has_printed(self) -> Bool {
+  @screen.rows == rows_for(@shown)
+    and every channel: Channel { @lines.held(channel) == half_line_after(@shown, channel) }
+}
 
 spec fn View.keeps_order(self) -> Bool {
   if @screen.style.as_sent {
@@ -45,6 +54,7 @@ pub fn View.add<E>(edit self, take event: Event, jobs: Roster, print: fn([u8]) f
   @timeline.add(event)
   while @timeline.next() is some(next) {
     invariant @keeps_order()
+      and @has_printed()
       and not @screen.style.as_sent
       and @arrived == old @arrived + [old event]
 
@@ -63,6 +73,23 @@ pub fn View.finish<E>(edit self, jobs: Roster, print: fn([u8]) fails E) {
     is_in_order(@shown) and every event: Event { @shown.has(event) == jobs.events.has(event) }
   }
 
+  // Their rows come first, and after those, only half lines and unfinished jobs.
+  claim if succeeds { is_continued(rows_for(@shown), @screen.rows) }
+
+  // The rows under a channel's label are exactly that channel's bytes.
+  claim if succeeds {
+    every channel: Channel {
+      text_of(@screen.rows, channel) == output_of(jobs.events, channel)
+    }
+  }
+
+  // A job is called unfinished if its exit frame is missing, and only then.
+  claim if succeeds {
+    every job: JobId {
+      shows_unfinished(@screen.rows, job) == lacks_exit(jobs.events, job)
+    }
+  }
+
   rest = @timeline.take_rest()
   prove if @screen.style.as_sent and rest.first() is some(event) {
     (@timeline.released + rest).has(event)
@@ -70,31 +97,114 @@ pub fn View.finish<E>(edit self, jobs: Roster, print: fn([u8]) fails E) {
 
   for at, event in rest {
     invariant @shown == old @shown + rest[..at] and @screen.style == old @screen.style
+    invariant @has_printed()
 
     @show(event, jobs, print)
   }
 
+  proof rows.are_plain_lines(@shown)
+  prove every channel: Channel {
+    text_of(@screen.rows, channel) + @lines.held(channel) == output_of(jobs.events, channel)
+  } by {
+    rows.keeps_every_byte(@shown, channel)
+    if not @screen.style.as_sent { history.sorting_keeps_output(jobs.events, @shown, channel) }
+  }
+
+  prove every channel: Channel {
+    if channel.role is :exit or not jobs.jobs.has(channel.job) { @lines.held(channel).size == 0 }
+  } by {
+    history.has_no_output(jobs.events, channel)
+  }
+
+  @show_half_lines(jobs, print)
+  @name_unfinished(jobs, print)
+}
+
+spec fn is_continued(first: [Row], all: [Row]) -> Bool {
+  first.is_prefix_of(all)
+    and every row in all[first.size..] { row.label.kind is :half_line(_) | :unfinished }
+}
+
+// All that a step of showing leaves alone.
+spec fn View.is_like(self, before: View) -> Bool {
+  @screen.style == before.screen.style
+    and @arrived == before.arrived
+    and identical(@timeline, before.timeline)
+}
+
+// Since `before`, some half lines have been printed, and nothing else.
+spec fn View.only_let_go(self, before: View) -> Bool {
+  @is_like(before)
+    and @shown == before.shown
+    and before.screen.rows.is_prefix_of(@screen.rows)
+    and (every row in @screen.rows[before.screen.rows.size..] { row.label.kind is :half_line(_) })
+    and every channel: Channel {
+      text_of(@screen.rows, channel) + @lines.held(channel)
+          == text_of(before.screen.rows, channel) + before.lines.held(channel)
+        and @lines.held(channel).size <= before.lines.held(channel).size
+    }
+}
+
+fn View.show_half_lines<E>(edit self, jobs: Roster, print: fn([u8]) fails E) {
+  claim if succeeds { @only_let_go(old self) }
+  claim if succeeds {
+    every channel: Channel {
+      if channel.role is not :exit and jobs.jobs.has(channel.job) { @lines.held(channel).size == 0 }
+    }
+  }
+
   for job, _ in jobs.jobs {
+    invariant @only_let_go(old self)
+    invariant every channel: Channel {
+      if channel.role is not :exit and jobs.jobs.has(channel.job) and not _rest.has(channel.job) {
+        @lines.held(channel).size == 0
+      }
+    }
+
     @show_half_line(Channel { job, role: :out }, jobs, print)
     @show_half_line(Channel { job, role: :err }, jobs, print)
   }
+}
 
-  for job in jobs.unfinished() {
-    @screen.print(
-      Label { ms: @now_ms, job, kind: :unfinished },
-      ["no exit frame".bytes],
-      jobs,
-      print,
-    )
+fn View.name_unfinished<E>(edit self, jobs: Roster, print: fn([u8]) fails E) {
+  claim @is_like(old self) and @shown == old @shown
+  claim if succeeds { is_continued(old @screen.rows, @screen.rows) }
+  claim if succeeds {
+    every channel: Channel {
+      text_of(@screen.rows, channel) == text_of(old @screen.rows, channel)
+    }
+  }
+
+  claim if succeeds {
+    every id: JobId {
+      shows_unfinished(@screen.rows, id)
+        == (shows_unfinished(old @screen.rows, id) or lacks_exit(jobs.events, id))
+    }
+  }
+
+  unfinished = jobs.unfinished()
+  for at, job in unfinished {
+    invariant @is_like(old self)
+      and @shown == old @shown
+      and is_continued(old @screen.rows, @screen.rows)
+    invariant every channel: Channel {
+      text_of(@screen.rows, channel) == text_of(old @screen.rows, channel)
+    }
+
+    invariant every id: JobId {
+      shows_unfinished(@screen.rows, id)
+        == (shows_unfinished(old @screen.rows, id) or unfinished[..at].has(id))
+    }
+
+    label = Label { ms: @now_ms, job, kind: :unfinished }
+    @screen.print(label, ["no exit frame".bytes], jobs, print)
   }
 }
 
 fn View.show<E>(edit self, event: Event, jobs: Roster, print: fn([u8]) fails E) {
-  proved require jobs.jobs.has(event.channel.job)
-  claim @shown == old @shown + [event]
-  claim @screen.style == old @screen.style
-    and @arrived == old @arrived
-    and identical(@timeline, old @timeline)
+  proved require jobs.jobs.has(event.channel.job) and @has_printed()
+  claim @is_like(old self) and @shown == old @shown + [event]
+  claim if succeeds { @has_printed() }
 
   @shown = proof_only(@shown + [event])
   @now_ms = event.stamp.ms
@@ -113,6 +223,15 @@ fn View.show<E>(edit self, event: Event, jobs: Roster, print: fn([u8]) fails E) 
 
 fn View.show_half_line<E>(edit self, channel: Channel, jobs: Roster, print: fn([u8]) fails E) {
   proved require jobs.jobs.has(channel.job)
+  claim @is_like(old self) and @shown == old @shown and @now_ms == old @now_ms
+  claim if succeeds { @only_let_go(old self) }
+  claim if succeeds {
+    @screen.rows == old @screen.rows + half_row(@now_ms, channel, (old @lines).held(channel))
+  }
+
+  claim every other: Channel {
+    @lines.held(other) == if other == channel { [] } else { (old @lines).held(other) }
+  }
 
   half_line = @lines.take_half_line(channel)
   if half_line.is_empty() { return }

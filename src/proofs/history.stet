@@ -59,3 +59,35 @@ proof fn ignores_other_jobs(events: [Event], channel: Channel) {
     event => output_on(event, channel),
   )
 }
+
+// Since a job's orders go up, sorting by order leaves each channel's bytes as they were.
+pub proof fn sorting_keeps_output(arrived: [Event], sorted: [Event], channel: Channel) {
+  require keeps_jobs_in_order(arrived) and is_in_order(sorted)
+  require every event: Event { sorted.has(event) == arrived.has(event) }
+  claim output_of(sorted, channel) == output_of(arrived, channel)
+
+  job = channel.job
+  job_is_in_order(arrived, job)
+  job_is_in_order(sorted, job)
+  prove every event in of_job(sorted, job) { of_job(arrived, job).has(event) }
+  prove every event in of_job(arrived, job) { of_job(sorted, job).has(event) }
+  same_members_sorted(
+    of_job(sorted, job),
+    of_job(arrived, job),
+    (a, b) => a.stamp.order < b.stamp.order,
+  )
+  ignores_other_jobs(arrived, channel)
+  ignores_other_jobs(sorted, channel)
+}
+
+proof fn job_is_in_order(events: [Event], job: JobId) {
+  require keeps_jobs_in_order(events)
+  claim is_in_order(of_job(events, job))
+
+  if events.size > 0 { job_is_in_order(events[..events.size - 1], job) }
+}
+
+pub proof fn has_no_output(events: [Event], channel: Channel) {
+  require every event in events { event.channel != channel or event.action is not :write(_) }
+  claim output_of(events, channel).size == 0
+}
