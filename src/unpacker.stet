@@ -1,11 +1,8 @@
 // A file for each channel.
 import io
-import unicode
 import ./events { Channel, Event, JobId, Role }
+import ./file_names { file_name }
 import ./roster { Roster }
-
-// Leaves room for the id and the role within the 255 bytes that file systems allow.
-const max_name_bytes = 100
 
 pub type Unpacker {
   folder: io.Folder,
@@ -34,14 +31,18 @@ pub fn Unpacker.write(edit self, received: [Event], jobs: Roster) {
   }
 
   for channel, output in outputs {
-    file = @folder.open_to_write(file_name(channel, jobs), create: false, durable: false)
+    file = @folder.open_to_write(
+      file_name(channel, jobs.name_of(channel.job)),
+      create: false,
+      durable: false,
+    )
     file.add(output)
     file.close()
   }
 
   // These come last, so that a job whose output couldn't be written still reads as unfinished.
   for (channel, code) in exits {
-    @folder.save(file_name(channel, jobs), "{code}\n", durable: false)
+    @folder.save(file_name(channel, jobs.name_of(channel.job)), "{code}\n", durable: false)
   }
 }
 
@@ -50,20 +51,10 @@ fn Unpacker.create(edit self, channel: Channel, jobs: Roster) {
   if not @started.has(channel.job) {
     @started.add(channel.job)
     exit = Channel { job: channel.job, role: :exit }
-    @folder.save_new(file_name(exit, jobs), "unfinished\n", durable: false)
+    @folder.save_new(file_name(exit, jobs.name_of(exit.job)), "unfinished\n", durable: false)
   }
 
-  if channel.role is not :exit { @folder.create_new(file_name(channel, jobs), none).close() }
-}
-
-// The id alone makes the name unique, so it's safe to shorten and simplify the rest.
-fn file_name(channel: Channel, jobs: Roster) -> Text {
-  var simple = ""
-  for char in jobs.name_of(channel.job).first_bytes(max_name_bytes).chars {
-    simple.push_char(
-      if unicode.is_letter(char) or char is '0'..='9' | '-' | '.' { char } else { '_' }
-    )
+  if channel.role is not :exit {
+    @folder.create_new(file_name(channel, jobs.name_of(channel.job)), none).close()
   }
-
-  "{channel.job}-{simple}.{channel.role.name}"
 }
