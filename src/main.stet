@@ -108,10 +108,12 @@ fn write_stream(edit input: io.Reader, options: PackOptions, write: fn([u8]) fai
 }
 
 fn unpack(source: Path?, folder: Path) -> u8 {
+  claim never uses files except [files.read, Unpacker.open, Unpacker.write]
+
   var input = io.reader_or_stdin(source), receiving = Receiver.new()
   var unpacking = Unpacker.open(folder)
   loop {
-    invariant receiving.is_sound()
+    invariant receiving.is_sound() and unpacking.events == receiving.events()
 
     var received = List<Event>()
     progress = receive(edit input, edit receiving, edit received)
