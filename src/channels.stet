@@ -1,5 +1,6 @@
 // Channel numbers. The Mux lends one to each open channel, and the Demux works out whose it is.
 // Nothing past the Demux sees a number, so reusing one can't mix anything up there.
+import ./counts
 import ./damage { Damage }
 import ./events { Action, Channel, Event }
 import ./frames { ChannelNumber, Content, Frame }
@@ -65,7 +66,13 @@ pub fn Mux.new() -> Mux {
 }
 
 // The event's channel has to be open, unless the event opens it.
+pub spec fn Mux.can_carry(self, event: Event) -> Bool {
+  event.action is :open(_) or @numbers.has(event.channel)
+}
+
 pub fn Mux.frame_for(edit self, take event: Event) -> Frame {
+  proved require @can_carry(event)
+  claim never panics except [counts.too_many]
   claim @events == old @events + [event] and @frames == old @frames + [result]
 
   spec given = event
@@ -96,7 +103,7 @@ pub fn Mux.frame_for(edit self, take event: Event) -> Frame {
 
 fn Mux.spare_number(edit self) -> ChannelNumber {
   if @free.pop() is some(number) { return number }
-  @first_unused += 1
+  @first_unused = counts.plus(@first_unused, 1)
   @first_unused - 1
 }
 
@@ -163,7 +170,7 @@ pub proof fn agree_at_first() { claim agree(Mux.new(), Demux.new()) }
 // This is only here to be proved. An event comes out as it went in, and the two ends still agree,
 // so the same goes for every later event, however often the numbers are reused.
 pub fn carries_exactly(edit mux: Mux, edit demux: Demux, event: Event) -> Bool {
-  proved require agree(mux, demux)
+  proved require agree(mux, demux) and mux.can_carry(event)
   claim succeeds and result and agree(mux, demux)
 
   demux.event_for(mux.frame_for(event)) == event

@@ -1,4 +1,5 @@
 // Numbers events as they happen, and for proofs, remembers them all.
+import ./counts
 import ./events { Action, Channel, Event, Stamp }
 import ./history { can_follow, is_on_open_channel, is_well_formed }
 
@@ -24,7 +25,7 @@ pub fn Journal.add(edit self, channel: Channel, take action: Action) -> Event {
   claim @events == old @events + [result] and @next_stamp.ms == old @next_stamp.ms
 
   event = Event { stamp: @next_stamp, channel, action }
-  @next_stamp.order += 1
+  @next_stamp.order = counts.plus(@next_stamp.order, 1)
   @events = proof_only(@events + [event])
   event
 }

@@ -2,6 +2,7 @@
 import cli
 import io
 import system
+import ./counts
 import ./damage { Damage }
 import ./events { Event }
 import ./packer { Packer, Rate }
@@ -43,6 +44,9 @@ const exit_damaged: u8 = 3
 data Refusal { message: Text }
 
 fn main() -> u8 {
+  // No stream, sample or option can make it panic.
+  claim never panics except [counts.too_many]
+
   command = cli.read<Command>("jobmux") catch e { return cli.report(e) }
   run(command) catch e {
     match e {
@@ -90,10 +94,10 @@ fn open_samples(source: Path?, target: Path?) -> io.Reader {
 }
 
 fn write_stream(edit input: io.Reader, options: PackOptions, write: fn([u8]) fails io.Error) {
-  var stream = List<u8>(), line_number = 0
+  var stream = List<u8>(), line_number: Size = 0
   var packing = Packer.start(options.rate, options.turn, edit stream)
   while input.read_line() is some(line) {
-    line_number += 1
+    line_number = counts.plus(line_number, 1)
     if line.trim().is_empty() { continue }
     packing.add(samples.parse(line), edit stream) catch InvalidSample { reason } {
       fail Refusal { message: "line {line_number}: {reason}" }
@@ -137,6 +141,7 @@ fn print_view(
   style: Style,
   print: fn([u8]) fails io.Error,
 ) -> (Ending, Receiver) {
+  claim never panics except [counts.too_many]
   claim if succeeds { is_true_of(result.0, result.1) }
 
   // However the stream ends, the view is finished, with every event that was received.
@@ -176,6 +181,7 @@ spec fn is_true_of(ending: Ending, receiving: Receiver) -> Bool {
 // more.
 fn receive(edit input: io.Reader, edit receiving: Receiver, edit received: List<Event>) -> Ending? {
   proved require receiving.is_sound() and received.is_empty()
+  claim never panics except [counts.too_many]
   claim receiving.events() == (old receiving).events() + received
   claim if result is some(ending) { is_true_of(ending, receiving) } else { receiving.is_sound() }
 

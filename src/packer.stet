@@ -3,6 +3,7 @@
 part proofs/packer
 
 import ./channels { Mux }
+import ./counts
 import ./events { Channel, Event, JobId }
 import ./history { has_exit, is_well_formed, of_job, output_of }
 import ./recorder { Recorder, sample_output }
@@ -113,6 +114,7 @@ pub fn Packer.finish(edit self, edit out: List<u8>) {
 // Returns false if no job is busy.
 fn Packer.send_turn(edit self, edit out: List<u8>) -> Bool {
   proved require @is_running()
+  claim never panics except [counts.too_many]
   claim @is_running() and grows_alike(old out, out, (old self).written(), @written())
   claim identical(@recorder, old @recorder)
   claim result or every job: JobId { @turns.unsent(job).size == 0 }
@@ -121,7 +123,7 @@ fn Packer.send_turn(edit self, edit out: List<u8>) -> Bool {
   spec sending = turn.events
   spec job = turn.job
   prove every event in sending { of_job(@recorded(), job).has(event) }
-  @free_at += i128(turn.output_bytes)
+  @free_at = @free_at.checked_add(i128(turn.output_bytes)) else counts.too_many()
   for at, event in take turn.events {
     invariant @mux.events == old @mux.events + sending[..at] and is_well_formed(@mux.events)
     invariant of_job(@mux.events, job) == of_job(old @mux.events, job) + sending[..at]

@@ -1,5 +1,6 @@
 // Turns a stream's bytes into events, and passes on only those that can be trusted.
 import ./channels { Demux, carries, meaning, owner_of }
+import ./counts
 import ./damage { Damage }
 import ./events { Event }
 import ./frames { ChannelNumber, Frame }
@@ -116,6 +117,6 @@ fn Arrivals.add(edit self, order: Size) {
     }
 
     @ahead.swap_remove(@first_missing)
-    @first_missing += 1
+    @first_missing = counts.plus(@first_missing, 1)
   }
 }

@@ -1,4 +1,5 @@
 // Turns samples into numbered events, each of which fits in a frame.
+import ./counts
 import ./events { Action, Channel, Event, JobId, JobName }
 import ./history { is_exit_of, is_open, output_of }
 import ./journal { Journal }
@@ -96,7 +97,7 @@ pub fn Recorder.record(edit self, sample: Sample, piece_bytes: TurnBytes) -> Lis
   job = copy (@running.get(sample.job) else @next_job)
   if job == @next_job {
     @running[sample.job] = job
-    @next_job += 1
+    @next_job = counts.plus(@next_job, 1)
     recorded = start(edit @journal, job, sample.job)
   }
 

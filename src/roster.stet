@@ -111,6 +111,9 @@ fn Job.follow(edit self, event: Event) {
 }
 
 pub fn Roster.name_of(self, id: JobId) -> Str {
+  proved require @jobs.has(id)
+  claim never panics
+
   (@jobs.get(id) else panic("an event's job is on the roster")).name
 }
 

@@ -44,6 +44,7 @@ pub fn Screen.print<E>(
   print: fn([u8]) fails E,
 ) {
   proved require jobs.jobs.has(label.job) and every text in texts { not text.has('\n') }
+  claim never panics
   claim @style == old @style
   claim if succeeds { @rows == old @rows + labeled(label, texts) }
   claim if succeeds {

@@ -1,4 +1,5 @@
 // Undoes the turns that jobs took, by holding each event until all earlier ones have arrived.
+import ./counts
 import ./events { Event }
 import ./history { is_in_order }
 
@@ -47,7 +48,7 @@ pub fn Timeline.next(edit self) -> Event? {
   claim every event: Event { @has(event) == (old self).has(event) }
 
   event = try @held.swap_remove(@next_order)
-  @next_order += 1
+  @next_order = counts.plus(@next_order, 1)
   @released = proof_only(@released + [event])
   event
 }

@@ -150,6 +150,7 @@ spec fn has_appended(received: [Event]) -> Bool {
 
 // A job's exit file is its first, and says "unfinished" from the start, in case this run is killed.
 fn Unpacker.start(edit self, job: JobId, jobs: Roster) {
+  proved require jobs.jobs.has(job)
   claim never uses files except [io.Folder.save_new]
   claim before io.Folder.save_new(_, name, text) {
     name == name_for(Channel { job, role: :exit }, jobs) and text == "unfinished\n"
@@ -163,6 +164,7 @@ fn Unpacker.start(edit self, job: JobId, jobs: Roster) {
 }
 
 fn Unpacker.create(self, channel: Channel, jobs: Roster) {
+  proved require jobs.jobs.has(channel.job)
   claim never uses files except [io.Folder.create_new, io.File.close]
   claim before io.Folder.create_new(_, name) { name == name_for(channel, jobs) }
   claim if succeeds { io.Folder.create_new returned _ }
@@ -171,6 +173,7 @@ fn Unpacker.create(self, channel: Channel, jobs: Roster) {
 }
 
 fn Unpacker.append(self, channel: Channel, output: [u8], jobs: Roster) {
+  proved require jobs.jobs.has(channel.job)
   claim never uses files except [io.Folder.open_to_write, io.File.add, io.File.close]
   claim before io.File.add(file, bytes) {
     file.name == @folder.name_of(name_for(channel, jobs))
@@ -188,7 +191,7 @@ fn Unpacker.append(self, channel: Channel, output: [u8], jobs: Roster) {
 
 fn Unpacker.set_exit_code(self, job: JobId, code: Int, jobs: Roster) {
   // This is the only call that replaces a file, and it's one that this run made.
-  proved require @started.has(job)
+  proved require @started.has(job) and jobs.jobs.has(job)
   claim never uses files except [io.Folder.save]
   claim before io.Folder.save(_, name, text) {
     name == name_for(Channel { job, role: :exit }, jobs) and text == "{code}\n"

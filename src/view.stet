@@ -1,4 +1,5 @@
 // The combined view: every job's lines, whole and labeled.
+import ./counts
 import ./escape { escaped_from }
 import ./events { Channel, Event, JobId }
 import ./history { has_order, is_in_order, output_of }
@@ -47,6 +48,7 @@ pub fn View.new(style: Style) -> View {
 pub fn View.add<E>(edit self, take event: Event, jobs: Roster, print: fn([u8]) fails E) {
   proved require @is_up_to_date() and not has_order(@arrived, event.stamp.order)
   proved require (@arrived + [event]).is_prefix_of(jobs.events)
+  claim never panics except [counts.too_many]
   claim if succeeds { @is_up_to_date() and @arrived == old @arrived + [event] }
 
   @arrived = proof_only(@arrived + [event])
@@ -66,6 +68,7 @@ pub fn View.add<E>(edit self, take event: Event, jobs: Roster, print: fn([u8]) f
 // ends.
 pub fn View.finish<E>(edit self, jobs: Roster, print: fn([u8]) fails E) {
   proved require @is_up_to_date() and @arrived == jobs.events
+  claim never panics
 
   // Every event is shown once, in the order of writing, or for `as_sent`, of arriving.
   claim if succeeds and @screen.style.as_sent { @shown == jobs.events }

@@ -5,6 +5,7 @@
 part proofs/wire
 
 import crc
+import ./counts
 import ./damage { Damage }
 import ./frames { Frame, frame_bytes }
 
@@ -155,7 +156,7 @@ pub fn Reader.add(edit self, chunk: [u8]) {
   claim @given == old @given + chunk and @passed == old @passed
 
   @buffer.remove_range(0, @at)
-  @dropped += @at
+  @dropped = counts.plus(@dropped, @at)
   @at = 0
   @buffer.extend(chunk)
   @given = proof_only(@given + chunk)
@@ -170,9 +171,9 @@ pub fn Reader.next(edit self) -> Frame? {
   claim if fails { @is_at_damage() }
 
   if @stage is :header and not @read_header() { return none }
-  @position = @dropped + @at
+  @position = counts.plus(@dropped, @at)
   if @stage is :frames and @read_frame() is some(frame) { return frame }
-  @position = @dropped + @at
+  @position = counts.plus(@dropped, @at)
   if @stage is :ended and @at < @buffer.size { fail Damage.after_end }
   none
 }
