@@ -28,9 +28,6 @@ fn simplified(name: Str) -> Text {
 
   var simple = ""
   for char in name.chars {
-    invariant simple.size + _rest.size <= name.size
-    invariant every byte in simple.bytes { is_harmless(byte) }
-
     simple.push_char(
       if unicode.is_letter(char) or char is '0'..='9' | '-' | '.' { char } else { '_' }
     )

@@ -56,7 +56,7 @@ pub spec fn frame_bytes(frame: Frame) -> List<u8> {
 
 proof fn is_short(n: Int) {
   require 0 <= n < 1 << 64
-  claim leb128.encoding(n).size <= 10 by { unfold leb128.encoding(n) 10 }
+  claim leb128.encoding(n).size <= 10
 }
 
 spec fn content_bytes(content: Content) -> List<u8> {

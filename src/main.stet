@@ -117,8 +117,6 @@ fn unpack(source: Path?, folder: Path) -> u8 {
   var input = io.reader_or_stdin(source), receiving = Receiver.new()
   var unpacking = Unpacker.open(folder)
   loop {
-    invariant receiving.is_sound() and unpacking.events == receiving.events()
-
     var received = List<Event>()
     progress = receive(edit input, edit receiving, edit received)
     unpacking.write(received, receiving.roster)
@@ -151,7 +149,6 @@ fn print_view(
 
   var receiving = Receiver.new(), viewing = View.new(style)
   loop {
-    invariant receiving.is_sound()
     invariant viewing.is_up_to_date() and viewing.arrived == receiving.events()
 
     var received = List<Event>()
@@ -159,8 +156,6 @@ fn print_view(
     for at, event in received {
       invariant viewing.is_up_to_date() and viewing.arrived + received[at..] == receiving.events()
 
-      prove receiving.events()[..viewing.arrived.size] == viewing.arrived
-      prove receiving.events()[viewing.arrived.size] == event
       viewing.add(event, receiving.roster, print)
     }
 

@@ -103,10 +103,7 @@ pub fn Packer.finish(edit self, edit out: List<u8>) {
   claim @is_finished() and grows_alike(old out, out, (old self).written(), @written())
   claim @recorded() == (old self).recorded()
 
-  while @send_turn(edit out) {
-    invariant @is_running() and grows_alike(old out, out, (old self).written(), @written())
-    invariant identical(@recorder, old @recorder)
-  }
+  while @send_turn(edit out) {}
 
   @writer.finish(edit out)
 }

@@ -77,8 +77,6 @@ pub fn Receiver.feed(edit self, chunk: [u8], edit received: List<Event>) {
     invariant @reader.given == old @reader.given + chunk and @is_in_step()
     invariant carries(@reader.passed, @roster.events)
     invariant every at, event in @roster.events { is_acceptable(@roster.events[..at], event) }
-    invariant (old received).is_prefix_of(received)
-    invariant @roster.events == old @roster.events + received[old received.size..]
 
     event = @demux.event_for(frame)
     @arrivals.add(event.stamp.order)
@@ -112,9 +110,6 @@ fn Arrivals.add(edit self, order: Size) {
   @ahead.add(order)
   while @ahead.has(@first_missing) {
     invariant every other in @ahead { other >= @first_missing }
-    invariant every other: Size {
-      (other < @first_missing or @ahead.has(other)) == ((old self).has(other) or other == order)
-    }
 
     @ahead.swap_remove(@first_missing)
     @first_missing = counts.plus(@first_missing, 1)

@@ -145,11 +145,6 @@ fn write(edit journal: Journal, to: Channel, output: [u8], piece_bytes: TurnByte
 
   var written = List<Event>(), at = 0
   while at < output.size {
-    invariant adds(old journal, written, journal, to.job)
-    invariant every event in written { event.channel == to and event.action is :write(_) }
-    invariant every event in written { 1 <= event.output_bytes() <= piece_bytes }
-    invariant 0 <= at <= output.size and output_of(written, to) == output[..at]
-
     piece_end = min(at + piece_bytes, output.size)
     written.push(journal.add(to, :write(copy output[at..piece_end])))
     at = piece_end

@@ -35,7 +35,6 @@ pub proof fn all_comes_back(packing: Packer, receiving: Receiver) {
     output_of(receiving.events(), channel) == output_of(packing.recorded(), channel)
   } by {
     history.starts_alike(receiving.events(), packing.recorded(), channel)
-    history.starts_alike(packing.recorded(), receiving.events(), channel)
   }
 
   prove every job: JobId {
@@ -59,7 +58,6 @@ pub proof fn nothing_is_made_up(packing: Packer, receiving: Receiver) {
   }
 
   claim every event in receiving.events() { packing.recorded().has(event) } by {
-    follows(packing, receiving)
     packing.sent_was_recorded()
   }
 }
@@ -71,10 +69,7 @@ pub proof fn is_never_refused(packing: Packer, receiving: Receiver) {
 
   follows(packing, receiving)
   count = receiving.events().size
-  if count < receiving.reader.passed.size {
-    prove receiving.trusted_frames() == packing.mux.frames[..count]
-    packing.sent_is_acceptable(count)
-  }
+  if count < receiving.reader.passed.size { packing.sent_is_acceptable(count) }
 }
 
 // The stream counts as whole if the packer finished it and every byte was read, and only then.
@@ -108,11 +103,7 @@ proof fn follows(packing: Packer, receiving: Receiver) {
     }
   }
 
-  packing.writes_its_frames()
   reader.follows(packing.mux.frames)
-  prove every at, event in receiving.events() { event == packing.mux.events[at] } by {
-    prove receiving.trusted_frames()[..at] == packing.mux.frames[..at]
-  }
 
   prove packing.mux.events == receiving.events() + packing.mux.events[receiving.events().size..]
 }

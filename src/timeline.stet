@@ -31,7 +31,6 @@ pub fn Timeline.add(edit self, take event: Event) {
   claim @released == old @released
 
   prove if event.stamp.order < @next_order { @has(@released[event.stamp.order]) }
-  prove if @held.get(event.stamp.order) is some(other) { @has(other) }
   order = event.stamp.order
   @held[order] = event
 }

@@ -100,7 +100,6 @@ pub fn View.finish<E>(edit self, jobs: Roster, print: fn([u8]) fails E) {
 
   for at, event in rest {
     invariant @shown == old @shown + rest[..at] and @screen.style == old @screen.style
-    invariant @has_printed()
 
     @show(event, jobs, print)
   }
@@ -157,7 +156,6 @@ fn View.show_half_lines<E>(edit self, jobs: Roster, print: fn([u8]) fails E) {
   }
 
   for job, _ in jobs.jobs {
-    invariant @only_let_go(old self)
     invariant every channel: Channel {
       if channel.role is not :exit and jobs.jobs.has(channel.job) and not _rest.has(channel.job) {
         @lines.held(channel).size == 0
@@ -187,13 +185,6 @@ fn View.name_unfinished<E>(edit self, jobs: Roster, print: fn([u8]) fails E) {
 
   unfinished = jobs.unfinished()
   for at, job in unfinished {
-    invariant @is_like(old self)
-      and @shown == old @shown
-      and is_continued(old @screen.rows, @screen.rows)
-    invariant every channel: Channel {
-      text_of(@screen.rows, channel) == text_of(old @screen.rows, channel)
-    }
-
     invariant every id: JobId {
       shows_unfinished(@screen.rows, id)
         == (shows_unfinished(old @screen.rows, id) or unfinished[..at].has(id))

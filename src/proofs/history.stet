@@ -12,7 +12,6 @@ pub proof fn may_overtake(recorded: [Event], sent: [Event], event: Event) {
 
   if recorded.last() is some(last) {
     earlier = recorded[..recorded.size - 1]
-    prove of_job(recorded, job) == of_job(earlier, job) + of_job([last], job)
     if of_job(sent, job).size < of_job(earlier, job).size {
       may_overtake(earlier, sent, event)
     } else {
@@ -26,9 +25,6 @@ pub proof fn same_members(a: [Event], b: [Event], job: JobId) {
   require of_job(a, job) == of_job(b, job)
   claim every event in a { event.channel.job != job or b.has(event) }
   claim every event in b { event.channel.job != job or a.has(event) }
-
-  prove every event in a { event.channel.job != job or of_job(b, job).has(event) }
-  prove every event in b { event.channel.job != job or of_job(a, job).has(event) }
 }
 
 pub proof fn each_can_follow(events: [Event], at: Int) {
@@ -45,19 +41,12 @@ pub proof fn starts_alike(a: [Event], b: [Event], channel: Channel) {
 
   claim output_of(a, channel).is_prefix_of(output_of(b, channel))
 
-  ignores_other_jobs(a, channel)
   ignores_other_jobs(b, channel)
   prove of_job(b, job) == of_job(a, job) + of_job(b, job)[of_job(a, job).size..]
 }
 
 proof fn ignores_other_jobs(events: [Event], channel: Channel) {
   claim output_of(events, channel) == output_of(of_job(events, channel.job), channel)
-
-  filter_flat_map(
-    events,
-    event => event.channel.job == channel.job,
-    event => output_on(event, channel),
-  )
 }
 
 // Since a job's orders go up, sorting by order leaves each channel's bytes as they were.
@@ -67,24 +56,12 @@ pub proof fn sorting_keeps_output(arrived: [Event], sorted: [Event], channel: Ch
   claim output_of(sorted, channel) == output_of(arrived, channel)
 
   job = channel.job
-  job_is_in_order(arrived, job)
-  job_is_in_order(sorted, job)
-  prove every event in of_job(sorted, job) { of_job(arrived, job).has(event) }
-  prove every event in of_job(arrived, job) { of_job(sorted, job).has(event) }
   same_members_sorted(
     of_job(sorted, job),
     of_job(arrived, job),
     (a, b) => a.stamp.order < b.stamp.order,
   )
   ignores_other_jobs(arrived, channel)
-  ignores_other_jobs(sorted, channel)
-}
-
-proof fn job_is_in_order(events: [Event], job: JobId) {
-  require keeps_jobs_in_order(events)
-  claim is_in_order(of_job(events, job))
-
-  if events.size > 0 { job_is_in_order(events[..events.size - 1], job) }
 }
 
 pub proof fn has_no_output(events: [Event], channel: Channel) {

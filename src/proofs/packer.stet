@@ -16,10 +16,7 @@ pub proof fn Packer.writes_its_frames(self) {
 }
 
 pub proof fn Packer.sent_was_recorded(self) {
-  claim every event in @mux.events { @recorded().has(event) } by {
-    prove of_job(@mux.events, event.channel.job).has(event)
-    prove of_job(@recorded(), event.channel.job).has(event)
-  }
+  claim every event in @mux.events { @recorded().has(event) }
 }
 
 pub proof fn Packer.sent_is_acceptable(self, at: Int) {
@@ -28,7 +25,6 @@ pub proof fn Packer.sent_is_acceptable(self, at: Int) {
 
   @sent_was_recorded()
   history.each_can_follow(@mux.events, at)
-  prove every event in @mux.events { @recorded().get(event.stamp.order) == event }
 }
 
 pub proof fn Packer.leaves_no_gaps(self) {
@@ -38,9 +34,5 @@ pub proof fn Packer.leaves_no_gaps(self) {
   @sent_was_recorded()
   prove every event in @recorded() { @mux.events.has(event) } by {
     history.same_members(@mux.events, @recorded(), event.channel.job)
-  }
-
-  prove every order in 0..@recorded().size { history.has_order(@mux.events, order) } by {
-    prove @mux.events.has(@recorded()[order])
   }
 }

@@ -11,12 +11,10 @@ pub proof fn Reader.follows(self, sent: [Frame]) {
   claim not @is_at_damage()
 
   all = bodies_of(sent) + [[]]
-  prove every body in all { body.size <= 0xffff }
   if @stage is :header { grows(all, 0) }
   if @stage is :ended { same_bodies(@bodies + [[]], all) }
   if @stage is :frames {
     same_bodies(@bodies, all)
-    prove @bodies.size < all.size
     grows(all, @bodies.size + 1)
     prove all[..@bodies.size] == @bodies
     next = wrapped(@checksum, all[@bodies.size])
@@ -37,17 +35,11 @@ proof fn same_bodies(some_bodies: [List<u8>], all: [List<u8>]) {
     count = some_bodies.size - 1
     earlier = some_bodies[..count]
     same_bodies(earlier, all)
-    prove all[..count] == earlier
-    prove count < all.size
     grows(all, count + 1)
-    ours = wrapped(checksum_of(earlier), last)
-    theirs = wrapped(checksum_of(earlier), all[count])
-    prove stream_bytes(all[..count + 1]) == stream_bytes(earlier) + theirs
-    rest = stream_bytes(all)[stream_bytes(earlier).size..]
-    prove ours.is_prefix_of(rest) and theirs.is_prefix_of(rest)
+
+    // Both go on with the same two bytes, so their next bodies have the same size.
     tells_size(checksum_of(earlier), last)
     tells_size(checksum_of(earlier), all[count])
-    prove last == all[count]
   }
 }
 
