@@ -1,13 +1,15 @@
 // These tests run the real main on a simulated machine.
+import codec
+import json
 import random { Rng }
-import ./by_hand { framed, opens, stream_of, writes }
+import ./by_hand { Sent, framed, opens, stream_of, writes }
 import ./events { Channel }
 import ./model { Step }
 import ./other_runner
 import ./stream_model { Seen, seen_in }
 import server/scenarios {
   CommandResult, becomes_true, check_all_or_nothing, check_concurrent, main_host, read_file,
-  read_file_bytes, run_command, start_command, wait, write_file,
+  read_file_bytes, remove_file, run_command, start_command, wait, write_file,
 }
 
 const build: Str = embed "../examples/build.jsonl"
@@ -201,6 +203,21 @@ test "no name can leave the folder, or share another job's files" with scenarios
   })
 }
 
+test "unpack leaves alone a file of mine that appears while it runs" with scenarios {
+  mine = each("logs/1-a.out", "logs/1-a.err", "logs/1-a.exit")
+  with_tool(() => {
+    stream =
+      packed(`{"at": 0, "job": "a", "out": "text"}` + "\n" + `{"at": 0, "job": "a", "exit": 0}`)
+    unpacking = start_command("unpack --into logs")
+    wait(1s)
+    write_file(mine, "mine")
+    unpacking.type_bytes(stream)
+    unpacking.close_input()
+    expect unpacking.wait_for_exit(1m) == 2
+    expect read_file(mine) == "mine"
+  })
+}
+
 test "two unpacks into one folder never mix their files" with scenarios {
   with_tool(() => {
     write_file("first", packed(`{"at": 0, "job": "a", "exit": 0}`))
@@ -252,6 +269,40 @@ test "any build's view and files match the model" (steps: List<Step>, rate: Smal
       expect read_file("{files}.exit")
         == if job.exit_code is some(code) { "{code}\n" } else { "unfinished\n" }
     }
+  })
+}
+
+data Burst { is_second_job: Bool, is_error: Bool, bytes: List<u8> }
+
+test "any bytes come back, under any names" (
+  bursts: List<Burst>,
+  name: Text,
+  rate: Small,
+  turn: Small,
+) with scenarios {
+  names = [json.encode("{name}/"), json.encode("{name}_")]
+  var given = "", expected = Map<Text, List<u8>>()
+  for job in names { given.add(`{"at": 0, "job": ` + job + "}\n") }
+  for file in ["1.out", "1.err", "2.out", "2.err"] { expected[file] = [] }
+  for file in ["1.exit", "2.exit"] { expected[file] = copy "unfinished\n".bytes }
+  for at, burst in bursts {
+    job = if burst.is_second_job { 1 } else { 0 }
+    role = if burst.is_error { "err" } else { "out" }
+    output = codec.base64(burst.bytes)
+    given.add("\{\"at\": {at}, \"job\": {names[job]}, \"{role}_base64\": \"{output}\"}\n")
+    expected["{job + 1}.{role}"].extend(burst.bytes)
+  }
+
+  scenarios.run(main, autostart: false, () => {
+    stream = packed(given, "--rate {rate} --turn {turn}")
+    remove_file("packed")
+    expect run_command("unpack --into logs", input: stream).exit_code == 1
+
+    found = files_in("logs").map((file, contents) => {
+      ("{file.cut('-').0}.{file.cut_last('.').1 else ""}", copy contents)
+    })
+
+    expect found.size == 6 and Map.of_pairs(found) == expected
   })
 }
 
@@ -381,4 +432,29 @@ test "the other runner's streams often have what pack's never do" {
   }
 
   expect found.size == 6 and found.all((_, count) => count >= 5)
+}
+
+test "whichever read fails, the view still names the unfinished jobs, and exits with 2"
+    with scenarios {
+  sent: List<Sent> = [(0, opens(1, :out, "a")), (1, opens(1, :exit, "a")), (0, writes("half"))]
+
+  // The exit frame is too far off to be read with the first frames.
+  padding: List<Sent> = List.filled(10_000, (0, writes("")))
+  with_tool(() => {
+    write_file("stream", stream_of(sent + padding + [(1, :exit(0))]))
+    var outcomes = Set<(Int, Text)>()
+    for failing in 0..12 {
+      main_host().edit_disk(disk => disk.failing_calls = [failing])
+      shown = run_command("view stream")
+      outcomes.add((shown.exit_code, shown.stdout))
+    }
+
+    expect outcomes.keys() == [
+      (2, ""),
+      (2, "[1 a out, no newline] half\n[1 a unfinished] no exit frame\n"),
+      // Only the read that finds the end failed.
+      (2, "[1 a exit] 0\n[1 a out, no newline] half\n"),
+      (0, "[1 a exit] 0\n[1 a out, no newline] half\n"),
+    ]
+  })
 }
