@@ -180,6 +180,12 @@ fn receive(edit input: io.Reader, edit receiving: Receiver, edit received: List<
   claim receiving.events() == (old receiving).events() + received
   claim if result is some(ending) { is_true_of(ending, receiving) } else { receiving.is_sound() }
 
+  // The receiver is fed just what was read.
+  claim io.Reader.next.calls.size == 1
+  claim every io.Reader.next(_) returned bytes {
+    receiving.reader.given == (old receiving).reader.given + (bytes else [])
+  }
+
   // A stream isn't whole until the input has ended.
   claim if result is some(:whole) { io.Reader.next returned none }
 
