@@ -39,3 +39,41 @@ test "an idle pipe doesn't save up its time" {
 test "the latest time and the highest rate don't overflow" {
   expect sent(Int.max_value(), [wrote(0, "a", "a1"), wrote(Size.largest(), "b", "b1")]) == "a1 b1"
 }
+
+type Job = a | b | c
+type Few = Int where 1 <= it <= 4
+
+data Burst { job: Job, ms_later: Few?, pieces: Few }
+
+// Each piece fills a turn, so the jobs that are waiting should send one each, round and round.
+test "any bursts are sent round robin, as the pipe comes free" (bursts: List<Burst>, rate: Few) {
+  var given = List<Sample>(), ms = 0
+  var waiting = List<(Job, Int)>(), expected = List<Text>(), bytes_gone = 0
+  for job in Job.all { given.push(Sample { ms, job: job.name, activity: :started }) }
+
+  // By the first burst, the opens have been sent, and no job is waiting.
+  ms += 1
+  for burst in bursts {
+    ms += burst.ms_later else 0
+    while bytes_gone < ms * rate {
+      bytes_gone += if send_one(edit waiting, edit expected) { 2 } else { 1 }
+    }
+
+    given.push(wrote(ms, burst.job.name, burst.job.name.repeat(2 * burst.pieces)))
+    if waiting.all(((job, _)) => job != burst.job) { waiting.push((burst.job, 0)) }
+    for edit entry in waiting {
+      if entry.0 == burst.job { entry.1 += burst.pieces }
+    }
+  }
+
+  while send_one(edit waiting, edit expected) {}
+  expect sent(rate, given) == expected.join(" ")
+}
+
+fn send_one(edit waiting: List<(Job, Int)>, edit pieces: List<Text>) -> Bool {
+  if waiting.is_empty() { return false }
+  (job, left) = waiting.remove(0)
+  pieces.push(job.name.repeat(2))
+  if left > 1 { waiting.push((job, left - 1)) }
+  true
+}
