@@ -19,3 +19,9 @@ test "a frame with a missing, unknown or extra field is refused" {
 }
 
 test "a job's name has to be text" { expect decode([0, 0, 0, 'O', 'o', 1, 0xff]) fails _ }
+
+test "a name or a piece of output that's over the limit is refused" {
+  start = concat([[0, 0, 0], each("W", "Oo1")])
+  expect decode(start + List.filled(65_000, u8('n'))) succeeds
+  expect decode(start + List.filled(65_001, u8('n'))) fails Malformed {}
+}
