@@ -113,6 +113,14 @@ fn write_stream(edit input: io.Reader, options: PackOptions, write: fn([u8]) fai
 
 fn unpack(source: Path?, folder: Path) -> u8 {
   claim never uses files except [files.read, Unpacker.open, Unpacker.write]
+  claim if succeeds {
+    any conclude(_, _) returned code { code == result }
+  }
+
+  // However the stream ends, every event that was received has been written.
+  claim before conclude(_, done) {
+    any Unpacker.write(_, _, jobs) returned _ { jobs.events == done.events() }
+  }
 
   var input = io.reader_or_stdin(source), receiving = Receiver.new()
   var unpacking = Unpacker.open(folder)
@@ -127,6 +135,10 @@ fn unpack(source: Path?, folder: Path) -> u8 {
 }
 
 fn show(source: Path?, style: Style) -> u8 {
+  claim if succeeds {
+    any conclude(_, _) returned code { code == result }
+  }
+
   var input = io.reader_or_stdin(source)
   var receiving = Receiver.new()
   var ending = Ending.damaged(:cut_short)

@@ -17,6 +17,7 @@ pub type Unpacker {
 
 // The folder has to be new or empty, so that no other run's files can pass for this one's.
 pub fn Unpacker.open(path: Path) -> Unpacker {
+  claim never uses files except [files.read, io.Folder.open_or_create, io.Folder.lock]
   claim before io.Folder.list_names(_, _) { io.Folder.lock returned _ }
   claim if succeeds {
     any io.Folder.list_names(_, below) returned names { below == "" and names.is_empty() }
@@ -175,6 +176,7 @@ fn Unpacker.create(self, channel: Channel, jobs: Roster) {
 fn Unpacker.append(self, channel: Channel, output: [u8], jobs: Roster) {
   proved require jobs.jobs.has(channel.job)
   claim never uses files except [io.Folder.open_to_write, io.File.add, io.File.close]
+  claim before io.Folder.open_to_write(_, _, may_create) { not may_create }
   claim before io.File.add(file, bytes) {
     file.name == @folder.name_of(name_for(channel, jobs))
       and bytes == output
