@@ -74,20 +74,46 @@ A name, or one frame's output, has at most 65,000 bytes.
 
 ## What's proved, and what's tested
 
-Proved of each part, for every input on which it returns:
-- Cutting output into pieces loses nothing, and a frame's body decodes to what was encoded.
-- No two open channels share a number. Whatever the packer puts on a number comes off it unchanged
-  and for the same job and channel, however numbers are reused. In anyone's stream, a frame goes to
-  the channel that last opened its number, and is refused if that has closed.
-- A turn goes to the job at the front of the line, which then waits behind all the others, and it
-  sends that job's events in order.
-- The lines that are put together for a channel are exactly its bytes, and never touch another
-  channel's half line.
-- Only a job's own exit frame gives it an exit code, and every other job is on the list of
-  unfinished ones.
+**Proved,** for any samples, rate and turn size, any runner's stream, and however its bytes arrive:
 
-Only tested: that these parts are joined up correctly, the pipe's timing, reading samples, noticing
-cuts and damage, the view's order, labels and escapes, the files, and the exit codes. The tests
-compare generated builds with a plain model, whole and cut short, and run 30 MB of binary output and
-2,000 jobs at once through the built program. Checksums are checked at run time. They catch
-accidents, not forgery.
+- **No panics.** No stream, sample or option makes the program panic, short of a count of bytes,
+  lines or events passing 2^56. It can still run out of memory, and isn't proved to end.
+- **The round trip** (src/round_trip.stet). A packed stream is never refused. Once it's all read,
+  each channel has exactly its samples' bytes, in order, and each job has its own exit code or none.
+  If it's cut anywhere, it doesn't count as whole, and each channel has only the start of its bytes.
+  The proof runs from parsed samples to the bytes that `pack` is to write, and from the bytes that
+  were read to events. Parsing samples, and the loop that hands them on and writes the stream, are
+  only tested.
+- **Reused numbers.** A frame goes to the channel that last opened its number, and is refused if
+  that has closed. The packer never gives two open channels one number.
+- **Damage.** `view` and `unpack` conclude with 0 or 1 only if the input was the header, frames with
+  the right checksums, the end mark and nothing more, with no order repeated or left out, and none
+  of the other faults that NOTES.md lists. It's 0 only if every job has an exit code too. Checksums
+  are checked at run time, and catch accidents, not forgery. Which fault is reported, and at which
+  byte, is only tested.
+- **Turns.** A turn goes to the job at the front of the line, which then waits behind all the
+  others. When the turns are taken, and that the stream has them in that order, is only tested.
+- **The view.** Lines come in the order in which they were finished, or with `--as-sent` in which
+  they arrived, each as soon as all earlier events are in. The lines under a channel's label, before
+  they're escaped and lose a CR, are exactly its bytes. A label has its own job's id and name, no
+  name or output can break a line in two, and without `--raw` no ASCII control byte but a tab gets
+  through. A job is shown as unfinished just when its exit frame is missing, however the stream
+  ends. The proof stops at the one call that prints a line. The digits of `--times`, and the order
+  and times of the half lines and unfinished jobs at the end, are only tested.
+- **The files.** Each channel's new bytes are appended to its own file, once and in order. Each
+  job's `.exit` file is made saying `unfinished`, and is only replaced by that job's exit code,
+  after the output before it has been written. The summary is built to say the same of each job. No
+  two channels share a file name, and none has a slash or is `.` or `..`. The folder was empty once
+  it was locked, and no file is made or replaced in any other way. The proof stops at the calls that
+  write, so what they leave on the disk is only tested, as are printing the summary and how a job's
+  name is simplified.
+
+That all output is shown or saved is proved of a run in which no write fails. Choosing the command,
+and passing its exit code on from `main`, are only tested.
+
+**Tested.** Generated builds, and generated streams from another runner, are compared with plain
+models, through `unpack` and every style of `view`. Those streams take numbers over, write after an
+exit, leave channels unopened, and split CR LF and characters between frames, and they're tried with
+each kind of damage. Other tests cover the options, failing reads and writes, two runs at once, and
+a file that appears in the folder midway. Scripts check the format against a second implementation,
+and run 30 MB of binary output and 2,000 jobs at once through the built program.
