@@ -218,6 +218,35 @@ test "unpack leaves alone a file of mine that appears while it runs" with scenar
   })
 }
 
+// Unpacks a job that writes "one\n" and "two\n" and exits, and calls `meddle` between the lines.
+fn unpack_while(meddle: fn()) -> (Int?, Text) {
+  stream = stream_of([
+    (0, opens(1, :out, "a")),
+    (1, opens(1, :exit, "a")),
+    (0, writes("one\n")),
+    (0, writes("two\n")),
+    (1, :exit(0)),
+  ])
+
+  pause = stream.find_bytes("two") else panic("it's in the stream")
+  unpacking = start_command("unpack --into logs")
+  unpacking.type_bytes(stream[..pause])
+  expect becomes_true(1s, () => read_file("logs/1-a.out") == "one\n")
+  meddle()
+  unpacking.type_bytes(stream[pause..])
+  unpacking.close_input()
+  (unpacking.wait_for_exit(1m), unpacking.stderr())
+}
+
+test "unpack stops at a file of its own that I've changed, and leaves it alone" with scenarios {
+  mine = each("logs/1-a.out", "logs/1-a.exit")
+  with_tool(() => {
+    (exit_code, _) = unpack_while(() => write_file(mine, "my notes"))
+    expect read_file(mine) == "my notes"
+    expect exit_code == 2
+  })
+}
+
 test "two unpacks into one folder never mix their files" with scenarios {
   with_tool(() => {
     write_file("first", packed(`{"at": 0, "job": "a", "exit": 0}`))
