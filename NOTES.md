@@ -43,6 +43,8 @@ SPEC.md is a brief, so these were decided here.
 - An `.exit` file says `unfinished` until the output before the exit frame has been written. Unpacked
   files aren't synced, so after a power cut, unpack again.
 - If a file appears in the folder under a name that `unpack` is about to create, it stops with 2.
+- It also stops with 2, and leaves the file alone, when it comes to write to a `.out` or `.err` that
+  has been removed, replaced or changed in size, or to an `.exit` that no longer says `unfinished`.
 - If reading a stream fails partway, what came before is still shown or saved, and the code is 2.
 - A file that's still growing is read only to the size that it had, so it counts as cut short. To
   follow a running build, use a pipe.

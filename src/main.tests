@@ -241,9 +241,9 @@ fn unpack_while(meddle: fn()) -> (Int?, Text) {
 test "unpack stops at a file of its own that I've changed, and leaves it alone" with scenarios {
   mine = each("logs/1-a.out", "logs/1-a.exit")
   with_tool(() => {
-    (exit_code, _) = unpack_while(() => write_file(mine, "my notes"))
+    (exit_code, complaint) = unpack_while(() => write_file(mine, "my notes"))
     expect read_file(mine) == "my notes"
-    expect exit_code == 2
+    expect exit_code == 2 and complaint == "jobmux: \"{mine}\": it has changed since it was read\n"
   })
 }
 

@@ -9,11 +9,22 @@ pub type Unpacker {
   folder: io.Folder,
   _lock: io.Lock,  // Without it, two runs could both find the folder empty.
   started: Set<JobId> = Set(),
+  left: Map<Channel, Fingerprint> = Map(),  // Each output file, as this run last left it.
   pub readonly events: ProofOnly<List<Event>> = proof_only([]),  // All that it has written.
 }
   claim every event in @events {
     event.action is not :open(_) or @started.has(event.channel.job)
   }
+
+// A name may have gone to another file since it was last written, or the file may have been cut.
+// This leaves out the time, so that `touch` doesn't stop a run.
+data Fingerprint { device: Int, inode: Int, size: Int }
+
+fn fingerprint(stat: io.Stat) -> Fingerprint {
+  Fingerprint { device: stat.device, inode: stat.inode, size: stat.size }
+}
+
+const unfinished = "unfinished\n"
 
 // The folder has to be new or empty, so that no other run's files can pass for this one's.
 pub fn Unpacker.open(path: Path) -> Unpacker {
@@ -160,47 +171,65 @@ fn Unpacker.start(edit self, job: JobId, jobs: Roster) {
   claim if succeeds { io.Folder.save_new returned _ }
 
   name = file_name(Channel { job, role: :exit }, jobs.name_of(job))
-  @folder.save_new(name, "unfinished\n", durable: false)
+  @folder.save_new(name, unfinished, durable: false)
   @started.add(job)
 }
 
-fn Unpacker.create(self, channel: Channel, jobs: Roster) {
+fn Unpacker.create(edit self, channel: Channel, jobs: Roster) {
   proved require jobs.jobs.has(channel.job)
-  claim never uses files except [io.Folder.create_new, io.File.close]
+  claim never uses files except [files.read, io.Folder.create_new, io.File.close]
   claim before io.Folder.create_new(_, name) { name == name_for(channel, jobs) }
   claim if succeeds { io.Folder.create_new returned _ }
 
-  @folder.create_new(file_name(channel, jobs.name_of(channel.job)), none).close()
+  file = @folder.create_new(file_name(channel, jobs.name_of(channel.job)), none)
+  @left[channel] = fingerprint(file.stat())
+  file.close()
 }
 
-fn Unpacker.append(self, channel: Channel, output: [u8], jobs: Roster) {
+fn Unpacker.append(edit self, channel: Channel, output: [u8], jobs: Roster) {
   proved require jobs.jobs.has(channel.job)
-  claim never uses files except [io.Folder.open_to_write, io.File.add, io.File.close]
+  claim never uses files except [files.read, io.Folder.open_to_write, io.File.add, io.File.close]
   claim before io.Folder.open_to_write(_, _, may_create) { not may_create }
   claim before io.File.add(file, bytes) {
-    file.name == @folder.name_of(name_for(channel, jobs))
+    file.name == (old @folder).name_of(name_for(channel, jobs))
       and bytes == output
       and not io.File.add called
+  }
+
+  // It only adds to a file that it has just found as it left it.
+  claim before io.File.add(file, _) {
+    any io.File.stat(checked) returned found {
+      checked.name == file.name and (old @left).get(channel) == fingerprint(found)
+    }
   }
 
   claim if succeeds { io.File.add returned _ and io.File.close returned _ }
 
   name = file_name(channel, jobs.name_of(channel.job))
   file = @folder.open_to_write(name, create: false, durable: false)
+  if @left.get(channel) != fingerprint(file.stat()) { fail file.error(:changed) }
   file.add(output)
+  @left[channel] = fingerprint(file.stat())
   file.close()
 }
 
 fn Unpacker.set_exit_code(self, job: JobId, code: Int, jobs: Roster) {
   // This is the only call that replaces a file, and it's one that this run made.
   proved require @started.has(job) and jobs.jobs.has(job)
-  claim never uses files except [io.Folder.save]
+  claim never uses files except [files.read, io.Folder.save]
   claim before io.Folder.save(_, name, text) {
     name == name_for(Channel { job, role: :exit }, jobs) and text == "{code}\n"
+  }
+
+  // Nothing is lost by that but the word that this run put there.
+  claim before io.Folder.save(_, name, _) {
+    any io.Folder.read(_, checked) returned found { checked == name and found == "unfinished\n" }
   }
 
   claim if succeeds { io.Folder.save returned _ }
 
   name = file_name(Channel { job, role: :exit }, jobs.name_of(job))
+  found = @folder.read(name, unfinished.size) catch io.Error { reason: :too_large, .. } { [] }
+  if found != unfinished.bytes { fail @folder.error(name, :changed) }
   @folder.save(name, "{code}\n", durable: false)
 }
