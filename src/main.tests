@@ -86,6 +86,32 @@ test "the example's view doesn't depend on how it was packed" with scenarios {
   })
 }
 
+// Runs a `pack` that prints its stream, and returns its exit code and what `view` makes of that.
+fn piped_to_view(arguments: Str, input: Str) -> (Int?, CommandResult) {
+  packing = start_command(arguments, piped_input: input.bytes)
+  exit_code = packing.wait_for_exit(1m)
+  (exit_code, run_command("view", input: packing.stdout_bytes()))
+}
+
+test "a runner that dies in the middle of a sample still has its last words shown" with scenarios {
+  given = [
+    `{"at": 0, "job": "a", "out": "building\n"}`,
+    `{"at": 5, "job": "b", "err": "out of memory\n"}`,
+    `{"at": 6, "jo`,
+  ]
+
+  with_tool(() => {
+    (exit_code, shown) = piped_to_view("pack", given.join("\n"))
+    expect exit_code == 2 and shown.exit_code == 3
+    expect shown.stdout.lines() == [
+      "[1 a out] building",
+      "[2 b err] out of memory",
+      "[1 a unfinished] no exit frame",
+      "[2 b unfinished] no exit frame",
+    ]
+  })
+}
+
 test "view's help explains its options" with scenarios {
   with_tool(() => {
     expect run_command("view --help").stdout.contains("keep colors")
