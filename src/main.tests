@@ -327,6 +327,45 @@ test "any build's view and files match the model" (steps: List<Step>, rate: Smal
   })
 }
 
+test "whatever is wrong with a sample, all before it is printed, with no end mark" (
+  steps: List<Step>,
+  rate: Small,
+  turn: Small,
+) with scenarios {
+  good = model.samples_for(steps) + `{"at": 999999, "job": "last", "out": "words"}` + "\n"
+  bad = each(`{"at": 999999, "jo`, `{"at": 0, "job": "a"}`, `{"at": 999999, "job": "a", "x": 1}`)
+  options = "--rate {rate} --turn {turn}"
+  with_tool(() => {
+    packing = start_command("pack {options}", piped_input: (good + bad + "\n" + good).bytes)
+    expect packing.wait_for_exit(1m) == 2
+
+    whole = packed(good, options)
+    expect packing.stdout_bytes() == whole[..whole.size - other_runner.end_mark_bytes]
+  })
+}
+
+test "whichever read fails, pack prints the samples that it has read" with scenarios {
+  // The blank lines keep the two samples from being read together.
+  given = `{"at": 0, "job": "a"}` + "\n".repeat(10_000) + `{"at": 0, "job": "a", "exit": 0}` + "\n"
+  with_tool(() => {
+    write_file("samples", given)
+    var outcomes = Set<(Int?, Int, Text)>()
+    for failing in 0..12 {
+      main_host().edit_disk(disk => disk.failing_calls = [failing])
+      (exit_code, shown) = piped_to_view("pack samples", "")
+      outcomes.add((exit_code, shown.exit_code, shown.stdout))
+    }
+
+    expect outcomes.keys() == [
+      (2, 3, ""),
+      (2, 3, "[1 a unfinished] no exit frame\n"),
+      // Only the read that finds the end failed.
+      (2, 3, "[1 a exit] 0\n"),
+      (0, 0, "[1 a exit] 0\n"),
+    ]
+  })
+}
+
 data Burst { is_second_job: Bool, is_error: Bool, bytes: List<u8> }
 
 test "any bytes come back, under any names" (

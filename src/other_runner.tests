@@ -78,7 +78,7 @@ fn more_output(edit rng: Rng, written: [u8]) -> List<u8> {
 // A stream, what can be trusted of it, and where the trouble starts.
 pub data Broken { stream: List<u8>, trusted: List<Frame>, position: Size }
 
-const end_mark_bytes = 6
+pub const end_mark_bytes = 6
 
 fn end_of(sent: [Frame]) -> Size { framed(sent).size - end_mark_bytes }
 
