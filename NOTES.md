@@ -24,7 +24,8 @@ SPEC.md is a brief, so these were decided here.
 ## Other rules that a user would notice
 - Output after a job's exit sample starts a new job of that name, as a retry does.
 - Blank lines among the samples are skipped. An unknown field or a null is an error.
-- After a bad sample, `-o` leaves its file alone, and a printed stream has no end mark.
+- After a bad sample or a failed read, `-o` leaves its file alone. A printed stream has all of the
+  samples before that, and no end mark.
 - `pack` won't print a stream to a terminal, or save one over its samples.
 - `pack` sends a sample only once a later one arrives or the input ends, since others may share its
   time.

@@ -94,8 +94,30 @@ fn open_samples(source: Path?, target: Path?) -> io.Reader {
 }
 
 fn write_stream(edit input: io.Reader, options: PackOptions, write: fn([u8]) fails io.Error) {
-  var stream = List<u8>(), line_number: Size = 0
+  var stream = List<u8>()
   var packing = Packer.start(options.rate, options.turn, edit stream)
+  add_samples(edit input, edit packing, edit stream, write) catch trouble {
+    // If the runner has died, what's still waiting is likely to say why.
+    packing.send_rest(edit stream)
+    write(stream)
+    fail trouble
+  }
+
+  packing.finish(edit stream)
+  write(stream)
+}
+
+// `stream` holds the bytes that haven't been given to `write` yet.
+fn add_samples(
+  edit input: io.Reader,
+  edit packing: Packer,
+  edit stream: List<u8>,
+  write: fn([u8]) fails io.Error,
+) {
+  proved require packing.is_running()
+  claim packing.is_running()
+
+  var line_number: Size = 0
   while input.read_line() is some(line) {
     line_number = counts.plus(line_number, 1)
     if line.trim().is_empty() { continue }
@@ -103,12 +125,8 @@ fn write_stream(edit input: io.Reader, options: PackOptions, write: fn([u8]) fai
       fail Refusal { message: "line {line_number}: {reason}" }
     }
 
-    write(stream)
-    stream.clear()
+    write(replace(edit stream, []))
   }
-
-  packing.finish(edit stream)
-  write(stream)
 }
 
 fn unpack(source: Path?, folder: Path) -> u8 {

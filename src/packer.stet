@@ -44,7 +44,7 @@ pub spec fn Packer.is_finished(self) -> Bool {
     and every job: JobId { @turns.unsent(job).size == 0 }
 }
 
-// This, `add` and `finish` each append the stream's next bytes to `out`.
+// This, `add`, `send_rest` and `finish` each append the stream's next bytes to `out`.
 pub fn Packer.start(rate: Rate, turn_bytes: TurnBytes, edit out: List<u8>) -> Packer {
   claim result.is_running() and result.recorded().size == 0 and out == old out + result.written()
 
@@ -97,14 +97,23 @@ pub fn Packer.add(edit self, sample: Sample, edit out: List<u8>) {
   }
 }
 
-// Sends all that's still waiting. A job that's still running gets no exit frame.
+// Sends all that's still waiting, but no end mark.
+pub fn Packer.send_rest(edit self, edit out: List<u8>) {
+  proved require @is_running()
+  claim @is_running() and grows_alike(old out, out, (old self).written(), @written())
+  claim @recorded() == (old self).recorded()
+  claim every job: JobId { @turns.unsent(job).size == 0 }
+
+  while @send_turn(edit out) {}
+}
+
+// Sends the rest, and the end mark. A job that's still running gets no exit frame.
 pub fn Packer.finish(edit self, edit out: List<u8>) {
   proved require @is_running()
   claim @is_finished() and grows_alike(old out, out, (old self).written(), @written())
   claim @recorded() == (old self).recorded()
 
-  while @send_turn(edit out) {}
-
+  @send_rest(edit out)
   @writer.finish(edit out)
 }
 
