@@ -31,6 +31,10 @@ test "a later job doesn't wait for the rest of a burst" {
   expect sent(5, given) == "a1 a2 a3 a4 a5 b1"
 }
 
+test "a job that writes during another's turn goes next" {
+  expect sent(1, [wrote(0, "a", "a1a2a3"), wrote(1, "b", "b1")]) == "a1 b1 a2 a3"
+}
+
 test "an idle pipe doesn't save up its time" {
   given = [wrote(1000, "a", "a1a2a3a4"), wrote(1001, "b", "b1")]
   expect sent(1, given) == "a1 a2 b1 a3 a4"
