@@ -81,3 +81,32 @@ fn send_one(edit waiting: List<(Job, Int)>, edit pieces: List<Text>) -> Bool {
   if left > 1 { waiting.push((job, left - 1)) }
   true
 }
+
+// When a piece was written, and when it had the pipe. The unit is the time that one byte takes.
+data Carried { job: Str, written: Int, start: Int, end: Int }
+
+// This has no line of jobs. It only works out the times from the order in which pieces were sent.
+test "while a job waits, no other has the pipe twice" (bursts: List<Burst>, rate: Few) {
+  var given = Job.all.map(job => Sample { ms: 0, job: job.name, activity: :started })
+  var unsent = List<(Str, Int)>(), ms = 1
+  for burst in bursts {
+    ms += burst.ms_later else 0
+    given.push(wrote(ms, burst.job.name, burst.job.name.repeat(2 * burst.pieces)))
+    unsent.grow_by(burst.pieces, (burst.job.name, ms * rate))
+  }
+
+  var carried = List<Carried>()
+  for piece in sent(rate, given).words() {
+    first = unsent.find_where(((job, _)) => piece.starts_with(job)) else panic("it was written")
+    (job, written) = unsent.remove(first)
+    start = max(written, carried.last()?.end else 0)
+    carried.push(Carried { job, written, start, end: start + 2 })
+  }
+
+  expect unsent.is_empty()
+  for at, piece in carried {
+    since = max(piece.written, carried[..at].last_where(each => each.job == piece.job)?.end else 0)
+    ahead = carried[..at].filter(each => each.end > since).map(each => each.job)
+    expect Set.of(ahead).size == ahead.size
+  }
+}
