@@ -15,7 +15,8 @@ SPEC.md is a brief, so these were decided here.
 1. Each channel's bytes come back exactly and in order.
 2. A reused channel number never joins two jobs' output or their half-finished lines.
 3. A job whose exit frame is missing is always shown as unfinished.
-4. No job gets a second turn while another is still waiting for its first.
+4. No job gets a second turn while another is still waiting for its first. That's counted from when
+   the wait began, and includes a turn that was under way.
 5. The combined view shows whole lines, each under its own job's label, in the order in which they
    were written.
 6. A stream that was cut short or damaged never passes for a whole one.

@@ -91,8 +91,9 @@ A name, or one frame's output, has at most 65,000 bytes.
   of the other faults that NOTES.md lists. It's 0 only if every job has an exit code too. Checksums
   are checked at run time, and catch accidents, not forgery. Which fault is reported, and at which
   byte, is only tested.
-- **Turns.** A turn goes to the job at the front of the line, which then waits behind all the
-  others. When the turns are taken, and that the stream has them in that order, is only tested.
+- **Turns.** A turn goes to the job at the front of the line. When it's over, that job waits behind
+  all the others, so it never has two turns running while another waits. When the turns are taken,
+  that each is as full as it can be, and that the stream has them in that order, is only tested.
 - **The view.** Lines come in the order in which they were finished, or with `--as-sent` in which
   they arrived, each as soon as all earlier events are in. The lines under a channel's label, before
   they're escaped and lose a CR, are exactly its bytes. A label has its own job's id and name, no

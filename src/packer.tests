@@ -26,8 +26,8 @@ test "jobs that write at the same time take turns, however fast the pipe is" {
 
 test "a later job doesn't wait for the rest of a burst" {
   given = [wrote(0, "a", "a1a2a3a4a5"), wrote(2, "b", "b1")]
-  expect sent(1, given) == "a1 a2 b1 a3 a4 a5"
-  expect sent(2, given) == "a1 a2 a3 b1 a4 a5"
+  expect sent(1, given) == "a1 b1 a2 a3 a4 a5"
+  expect sent(2, given) == "a1 a2 b1 a3 a4 a5"
   expect sent(5, given) == "a1 a2 a3 a4 a5 b1"
 }
 
@@ -37,7 +37,7 @@ test "a job that writes during another's turn goes next" {
 
 test "an idle pipe doesn't save up its time" {
   given = [wrote(1000, "a", "a1a2a3a4"), wrote(1001, "b", "b1")]
-  expect sent(1, given) == "a1 a2 b1 a3 a4"
+  expect sent(1, given) == "a1 b1 a2 a3 a4"
 }
 
 test "the latest time and the highest rate don't overflow" {
@@ -52,7 +52,7 @@ data Burst { job: Job, ms_later: Few?, pieces: Few }
 // Each piece fills a turn, so the jobs that are waiting should send one each, round and round.
 test "any bursts are sent round robin, as the pipe comes free" (bursts: List<Burst>, rate: Few) {
   var given = List<Sample>(), ms = 0
-  var waiting = List<(Job, Int)>(), expected = List<Text>(), bytes_gone = 0
+  var line = Line {}, expected = List<Text>(), bytes_gone = 0
   for job in Job.all { given.push(Sample { ms, job: job.name, activity: :started }) }
 
   // By the first burst, the opens have been sent, and no job is waiting.
@@ -60,25 +60,27 @@ test "any bursts are sent round robin, as the pipe comes free" (bursts: List<Bur
   for burst in bursts {
     ms += burst.ms_later else 0
     while bytes_gone < ms * rate {
-      bytes_gone += if send_one(edit waiting, edit expected) { 2 } else { 1 }
+      bytes_gone += if line.send_one(edit expected) { 2 } else { 1 }
     }
 
     given.push(wrote(ms, burst.job.name, burst.job.name.repeat(2 * burst.pieces)))
-    if waiting.all(((job, _)) => job != burst.job) { waiting.push((burst.job, 0)) }
-    for edit entry in waiting {
-      if entry.0 == burst.job { entry.1 += burst.pieces }
-    }
+    if line.sending != burst.job { line.waiting.push_unique(burst.job) }
+    line.pieces_left.get_or_insert(burst.job, 0) += burst.pieces
   }
 
-  while send_one(edit waiting, edit expected) {}
+  while line.send_one(edit expected) {}
   expect sent(rate, given) == expected.join(" ")
 }
 
-fn send_one(edit waiting: List<(Job, Int)>, edit pieces: List<Text>) -> Bool {
-  if waiting.is_empty() { return false }
-  (job, left) = waiting.remove(0)
+data Line { sending: Job? = none, waiting: List<Job> = [], pieces_left: Map<Job, Int> = Map() }
+
+fn Line.send_one(edit self, edit pieces: List<Text>) -> Bool {
+  if @sending.take() is some(done) and @pieces_left[done] > 0 { @waiting.push(done) }
+  if @waiting.is_empty() { return false }
+  job = @waiting.remove(0)
+  @sending = job
+  @pieces_left[job] -= 1
   pieces.push(job.name.repeat(2))
-  if left > 1 { waiting.push((job, left - 1)) }
   true
 }
 

@@ -5,12 +5,16 @@ import ./events { Event, JobId, max_payload_bytes }
 pub type TurnBytes = Int where 1 <= it <= max_payload_bytes
 
 pub type Turns {
-  line: Deque<JobId> = Deque(),  // The busy jobs, with the next to send at the front.
+  // Whose turn it is. It leaves the line until the turn is over, so that a job that becomes busy
+  // meanwhile gets in ahead of it.
+  sender: JobId? = none,
+  line: Deque<JobId> = Deque(),  // The other busy jobs, with the next to send at the front.
   waiting: Map<JobId, Deque<Event>> = Map(),
 }
-  // Every job that has something to send has one place in the line.
+  // Every other job that has something to send has one place in the line.
   claim every job: JobId {
-    @line.items().count(each => each == job) == if @waiting.has(job) { 1 } else { 0 }
+    @line.items().count(each => each == job)
+      == if @waiting.has(job) and @sender != job { 1 } else { 0 }
   }
   claim every _, queue in @waiting { queue.size > 0 }
 
@@ -26,22 +30,32 @@ pub fn Turns.add(edit self, take event: Event) {
   spec owner = (old event).channel.job
 
   // Nobody jumps the line, however much they write.
-  claim @line.items() == old @line.items() + if (old @waiting).has(owner) { [] } else { [owner] }
+  claim @sender == old @sender
+  claim @line.items()
+    == old @line.items() + if (old @waiting).has(owner) or @sender == owner { [] } else { [owner] }
   claim @unsent(owner) == (old self).unsent(owner) + [old event]
   claim every other: JobId { other == owner or @unsent(other) == (old self).unsent(other) }
 
   job = event.channel.job
-  if not @waiting.has(job) { @line.push_back(job) }
+  if not @waiting.has(job) and @sender != job { @line.push_back(job) }
   @waiting.get_or_insert(job, Deque()).push_back(event)
 }
 
-// Returns none if no job is busy.
+// Ends the last turn and begins the next. Returns none if no job is busy.
 pub fn Turns.next(edit self, turn_bytes: TurnBytes) -> Turn? {
   claim (result is none) == (old @waiting).is_empty()
+  claim @sender == result?.job
+
+  // The last sender waits behind all the others, and the turn goes to the job at the front.
   claim if result is some(turn) {
-    // The turn goes to the job at the front, which then waits behind all the others.
     [turn.job] + @line.items()
-      == old @line.items() + if @unsent(turn.job).size > 0 { [turn.job] } else { [] }
+      == old @line.items()
+        + if old @sender is some(last) and (old self).unsent(last).size > 0 { [last] } else { [] }
+  }
+
+  // No job has two turns running while another has something to send.
+  claim if result is some(turn) and old @sender == turn.job {
+    every other: JobId { other == turn.job or @unsent(other).size == 0 }
   }
 
   claim if result is some(turn) { turn.events.size > 0 }
@@ -59,7 +73,9 @@ pub fn Turns.next(edit self, turn_bytes: TurnBytes) -> Turn? {
     }
   }
 
+  @end_turn()
   job = try @line.pop_front()
+  @sender = job
   var queue = @waiting.swap_remove(job) else panic("a job in the line has events")
   var sent = List<Event>(), output_bytes = 0
   while queue.first() is some(event) {
@@ -71,10 +87,15 @@ pub fn Turns.next(edit self, turn_bytes: TurnBytes) -> Turn? {
     sent.push(queue.remove(0))
   }
 
-  if not queue.is_empty() {
-    @waiting[job] = queue
-    @line.push_back(job)
-  }
-
+  if not queue.is_empty() { @waiting[job] = queue }
   Turn { job, events: sent, output_bytes }
+}
+
+fn Turns.end_turn(edit self) {
+  claim @sender is none and identical(@waiting, old @waiting)
+  claim @line.items()
+    == old @line.items()
+      + if old @sender is some(last) and @waiting.has(last) { [last] } else { [] }
+
+  if @sender.take() is some(last) and @waiting.has(last) { @line.push_back(last) }
 }

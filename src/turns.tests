@@ -41,11 +41,11 @@ test "a job that writes in small pieces gets as many bytes as one that writes in
   expect turns.drain() == "aaaa bbbb aaaa bbbb"
 }
 
-test "a job that becomes busy joins the back of the line" {
+test "a job that becomes busy joins the back of the line, ahead of the one that's sending" {
   var turns = Turns.new()
   for text in ["aaa1", "aaa2", "aaa3"] { turns.write(1, text) }
   for text in ["bbb1", "bbb2"] { turns.write(2, text) }
   expect turns.next_text() == "aaa1"
   turns.write(3, "ccc1")
-  expect turns.drain() == "bbb1 aaa2 ccc1 bbb2 aaa3"
+  expect turns.drain() == "bbb1 ccc1 aaa2 bbb2 aaa3"
 }
