@@ -2,6 +2,7 @@
 """Checks $PROGRAM against a second reading of the stream format in README.md, over real pipes."""
 import json
 import os
+import pathlib
 import select
 import subprocess
 import zlib
@@ -62,6 +63,13 @@ def pack_does_not_overwrite_redirected_samples():
         assert (samples.read(), stream.read()) == (SAMPLE_LINES, b"".join(PARTS))
 
 
+def pack_does_not_overwrite_samples_that_a_script_has_begun_to_read():
+    pathlib.Path("headed").write_text("a heading\n" + SAMPLE_LINES)
+    packed = subprocess.run('{ read heading; "$PROGRAM" pack -o headed; } < headed', shell=True)
+    assert pathlib.Path("headed").read_bytes() == f"a heading\n{SAMPLE_LINES}".encode()
+    assert packed.returncode == 2
+
+
 def view_follows_a_pipe_that_stays_open():
     with subprocess.Popen([PROGRAM, "view"], stdin=subprocess.PIPE, stdout=subprocess.PIPE, bufsize=0) as viewer:
         viewer.stdin.write(b"".join(PARTS[:-1]))
@@ -85,5 +93,6 @@ def a_lost_exit_frame_leaves_its_job_unfinished():
 
 pack_writes_the_documented_bytes()
 pack_does_not_overwrite_redirected_samples()
+pack_does_not_overwrite_samples_that_a_script_has_begun_to_read()
 view_follows_a_pipe_that_stays_open()
 a_lost_exit_frame_leaves_its_job_unfinished()
