@@ -1,9 +1,11 @@
 #!/usr/bin/env python3
 """Checks $PROGRAM against a second reading of the stream format in README.md, over real pipes."""
+import itertools
 import json
 import os
 import pathlib
 import select
+import socket
 import subprocess
 import zlib
 
@@ -53,14 +55,30 @@ def pack_writes_the_documented_bytes():
     assert (packed.returncode, packed.stdout) == (0, b"".join(PARTS)), packed
 
 
-def pack_does_not_overwrite_redirected_samples():
-    with open("samples", "w") as samples:
-        samples.write(SAMPLE_LINES)
-    for target, exit_code in [("samples", 2), ("stream", 0)]:
-        with open("samples") as samples:
-            assert subprocess.run([PROGRAM, "pack", "-o", target], stdin=samples).returncode == exit_code
-    with open("samples") as samples, open("stream", "rb") as stream:
-        assert (samples.read(), stream.read()) == (SAMPLE_LINES, b"".join(PARTS))
+def pack_never_writes_to_its_samples_however_they_are_reached():
+    readers = ["PACK samples", "PACK < samples", "PACK <> samples", "{ read blank; PACK; } < samples"]
+    writers = ["-o FILE", ">> FILE", "1<> FILE", "-o /dev/stdout >> FILE"]
+    samples, stream = pathlib.Path("samples"), pathlib.Path("stream")
+    samples.write_text("\n" + SAMPLE_LINES)
+    os.link("samples", "hard")
+    os.symlink("samples", "soft")
+    for reader, writer, file in itertools.product(readers, writers, ["samples", "hard", "soft", "stream"]):
+        stream.write_bytes(b"")
+        command = reader.replace("PACK", '"$PROGRAM" pack ' + writer.replace("FILE", file))
+        exit_code = subprocess.run(command, shell=True, stderr=subprocess.DEVNULL).returncode
+        assert samples.read_bytes() == f"\n{SAMPLE_LINES}".encode(), command
+        expected = (0, b"".join(PARTS)) if file == "stream" else (2, b"")
+        assert (exit_code, stream.read_bytes()) == expected, command
+
+
+def pack_may_read_and_write_one_socket():
+    ours, its = socket.socketpair()
+    with ours, its:
+        ours.sendall(SAMPLE_LINES.encode())
+        ours.shutdown(socket.SHUT_WR)
+        assert subprocess.run([PROGRAM, "pack"], stdin=its, stdout=its, timeout=60).returncode == 0
+        its.close()
+        assert ours.makefile("rb").read() == b"".join(PARTS)
 
 
 def pack_does_not_overwrite_samples_that_a_script_has_begun_to_read():
@@ -92,7 +110,8 @@ def a_lost_exit_frame_leaves_its_job_unfinished():
 
 
 pack_writes_the_documented_bytes()
-pack_does_not_overwrite_redirected_samples()
+pack_never_writes_to_its_samples_however_they_are_reached()
+pack_may_read_and_write_one_socket()
 pack_does_not_overwrite_samples_that_a_script_has_begun_to_read()
 view_follows_a_pipe_that_stays_open()
 a_lost_exit_frame_leaves_its_job_unfinished()
