@@ -74,23 +74,19 @@ fn pack(source: Path?, options: PackOptions) -> u8 {
     fail Refusal { message: "a stream is binary, so pipe it to a command or give --out" }
   }
 
-  var input = open_samples(source, target)
+  if is_one_file(source else "/dev/stdin", target else "/dev/stdout") {
+    writer = if target is none { "the stream" } else { "--out" }
+    fail Refusal { message: "{writer} would overwrite the samples" }
+  }
+
+  var input = io.reader_or_stdin(source)
   io.save_or_print(target, write => write_stream(edit input, options, write))
   0
 }
 
-// Refuses to read the file that the stream would replace, whether it's named or redirected.
-fn open_samples(source: Path?, target: Path?) -> io.Reader {
-  to = target else return io.reader_or_stdin(source)
-  refusal = Refusal { message: "--out would overwrite the samples" }
-  if source is some(from) {
-    if io.is_same_file(from, to) { fail refusal }
-    return io.reader(from)
-  }
-
-  file = io.open_stdin() else return io.stdin()
-  if io.stat(to) is some(existing) and existing.is_same_file(file.stat()) { fail refusal }
-  file.into_reader()
+// A socket or a device doesn't count, since writing to it takes nothing from what's to be read.
+fn is_one_file(from: Path, to: Path) -> Bool {
+  io.stat(from)?.kind == :file and io.is_same_file(from, to)
 }
 
 fn write_stream(edit input: io.Reader, options: PackOptions, write: fn([u8]) fails io.Error) {
