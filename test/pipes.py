@@ -99,6 +99,22 @@ def view_follows_a_pipe_that_stays_open():
     assert viewer.returncode == 1
 
 
+def pack_holds_nothing_back_from_a_pipe_however_it_is_named():
+    os.mkfifo("pipe")
+    for writer in ["> pipe", "-o pipe", "-o /dev/stdout > pipe", "-o /dev/fd/3 3> pipe"]:
+        packing = subprocess.Popen(f'exec "$PROGRAM" pack {writer}', shell=True, stdin=subprocess.PIPE, bufsize=0)
+        with packing, open("pipe", "rb", buffering=0) as pipe:
+            packing.stdin.write(SAMPLE_LINES.encode())
+            first_job, arrived = b"".join(PARTS[:8]), b""
+            while arrived != first_job:
+                assert select.select([pipe], [], [], 30)[0], f"still waiting for {writer}"
+                more = pipe.read(len(first_job) - len(arrived))
+                assert more, (writer, arrived)
+                arrived += more
+            packing.communicate(b'{"at": 301, "jo', timeout=60)
+            assert (packing.returncode, arrived + pipe.readall()) == (2, b"".join(PARTS[:-1])), writer
+
+
 def a_lost_exit_frame_leaves_its_job_unfinished():
     exit_part = 7
     unpacked = run("unpack", "--into", "lost", given=b"".join(PARTS[:exit_part] + PARTS[exit_part + 1:]))
@@ -114,4 +130,5 @@ pack_never_writes_to_its_samples_however_they_are_reached()
 pack_may_read_and_write_one_socket()
 pack_does_not_overwrite_samples_that_a_script_has_begun_to_read()
 view_follows_a_pipe_that_stays_open()
+pack_holds_nothing_back_from_a_pipe_however_it_is_named()
 a_lost_exit_frame_leaves_its_job_unfinished()
