@@ -25,8 +25,8 @@ SPEC.md is a brief, so these were decided here.
 ## Other rules that a user would notice
 - Output after a job's exit sample starts a new job of that name, as a retry does.
 - Blank lines among the samples are skipped. An unknown field or a null is an error.
-- After a bad sample or a failed read, `-o` leaves its file alone. A printed stream has all of the
-  samples before that, and no end mark.
+- After a bad sample or a failed read, `-o` leaves its file alone. A stream that's printed, or sent
+  to a named pipe, has all of the samples before that, and no end mark.
 - `pack` won't print a stream to a terminal, unless `-o` names it. It won't save or print one into
   the file that it's reading, though it can't tell where piped samples came from.
 - `pack` sends a sample only once a later one arrives or the input ends, since others may share its

@@ -1,5 +1,6 @@
 // The command line, and the exit codes.
 import cli
+import file_changes
 import io
 import system
 import ./counts
@@ -80,7 +81,14 @@ fn pack(source: Path?, options: PackOptions) -> u8 {
   }
 
   var input = io.reader_or_stdin(source)
-  io.save_or_print(target, write => write_stream(edit input, options, write))
+  if target is some(path) and io.stat(path)?.kind == :pipe {
+    // Someone may be following the build, and `save_or_print` would hold back up to 64 KB.
+    pipe = file_changes.create(path)
+    write_stream(edit input, options, bytes => if not bytes.is_empty() { pipe.add(bytes) })
+  } else {
+    io.save_or_print(target, write => write_stream(edit input, options, write))
+  }
+
   0
 }
 
