@@ -45,6 +45,13 @@ test "pack names a bad line, and leaves the old stream alone" with scenarios {
   })
 }
 
+test "an unknown field is blamed on its own line" with scenarios {
+  with_tool(() => {
+    expect run_command("pack -o saved", input: "\n\n" + `{"at": 5, "job": "a", "ouT": ""}`)
+      == refused("line 3: ouT isn't allowed here. Did you mean out?")
+  })
+}
+
 test "pack refuses what it can't do" with scenarios {
   with_tool(() => {
     expect run_command("pack missing") == refused(`"missing": no such file or folder`)
