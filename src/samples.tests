@@ -29,3 +29,11 @@ test "a sample needs a time and a job" {
     each(`{"job": "cc"}`, `{"at": -1, "job": "cc"}`, `{"at": 0}`, `{"at": 0, "job": ""}`, "0 cc")
   expect parse(line) fails InvalidSample { .. }
 }
+
+// Only the caller knows which line it is.
+test "whatever is wrong with a sample, the reason gives no line number" {
+  field = each("at", "job", "out", "out_base64", "exit", "lost", "ouT", "x")
+  value = each("null", "-1", "1.5", `"?"`, `"\ud800"`, "[]", "\{}", "", "\r1")
+  line = `{"at": 5,` + each(" ", "\r") + "\"job\": \"cc\", \"{field}\": {value}}"
+  _ = parse(line) catch InvalidSample { reason } { expect not reason.contains("line") }
+}
