@@ -26,7 +26,10 @@ data Line {
 Line is Json { null_is_none = false }
 
 pub fn parse(text: [u8]) -> Sample {
-  line = json.decode_strict<Line>(text) catch e { fail InvalidSample { reason: "{e}" } }
+  line = json.decode_strict<Line>(text) catch e {
+    // The JSON reader has been given just this line, so it takes it for the first.
+    fail InvalidSample { reason: "{e}".trim_prefix("line 1: ") }
+  }
 
   var activities = List<Activity>()
   if line.out is some(out) { activities.push(:wrote(:out, copy out.bytes)) }
