@@ -223,6 +223,13 @@ fn receive(edit input: io.Reader, edit receiving: Receiver, edit received: List<
   // A stream isn't whole until the input has ended.
   claim if result is some(:whole) { io.Reader.next returned none }
 
+  // Nor is it called damaged without cause.
+  claim if result is some(:damaged(_)) {
+    receiving.reader.is_at_damage()
+      or receiving.is_at_bad_frame()
+      or (io.Reader.next returned none and not receiving.is_whole())
+  }
+
   next = input.next() catch error { return :unreadable(error) }
   chunk = next else {
     receiving.finish() catch found { return :damaged(found) }
