@@ -11,6 +11,24 @@ SPEC.md is a brief, so these were decided here.
 - **What happens after damage?** Reading stops there. A lost frame might have given a channel number
   to another job, so nothing after it can be trusted.
 
+These have been seen to happen, and are the owner's to decide.
+- **May another runner drop frames after it numbers them, but before it checksums them?** If it
+  drops a close and an open, the new job's output or exit code goes to the number's last owner,
+  against rules 2 and 3. The gap looks like a backlog until the end mark, so only then is it
+  reported, with 3. Preventing it takes a job's id in every frame. `pack` never does this.
+- **Should `pack` go by the clock when its input is quiet?** It sends a sample only once a later one
+  arrives or the input ends, since others may share its time. So the last line before a build hangs
+  isn't shown while it hangs. With a timer it would be, but the same samples could pack differently.
+- **Should samples have an end mark?** Without one, samples that stop between two lines make a whole
+  stream, as does a file of them that's still growing. Jobs that were running show as unfinished,
+  but nothing says that later ones are missing, and the code can be 0.
+- **Should fair turns mean equal bytes?** A turn takes only whole frames. With turns of 1,024, a job
+  that writes 1,025 bytes at a time gets half as much of the pipe as one that writes 1,024.
+- **Should Ctrl-C finish the view?** A signal ends `view` at once, without the lines that it holds
+  or the unfinished jobs. It also leaves a hidden `.saving~` file beside `pack -o`'s.
+- **Should a `]` in a name be escaped?** A job named `x exit] 0` has lines that begin
+  `[1 x exit] 0`, even if it's unfinished. It can't use another job's id, or change the exit code.
+
 ## Rules that must always hold
 1. Each channel's bytes come back exactly and in order.
 2. A reused channel number never joins two jobs' output or their half-finished lines.
@@ -29,8 +47,6 @@ SPEC.md is a brief, so these were decided here.
   to a named pipe, has all of the samples before that, and no end mark.
 - `pack` won't print a stream to a terminal, unless `-o` names it. It won't save or print one into
   the file that it's reading, though it can't tell where piped samples came from.
-- `pack` sends a sample only once a later one arrives or the input ends, since others may share its
-  time.
 - Only output counts toward the rate and a turn. Frame headers, opens, closes and exits are free.
 - A backlog is held in memory by `pack`, and whatever overtook it by `view`. So is a half line.
 - Another runner may open a number that it never closed, which takes it from its last owner, and may
@@ -49,5 +65,5 @@ SPEC.md is a brief, so these were decided here.
 - It also stops with 2, and leaves the file alone, when it comes to write to a `.out` or `.err` that
   has been removed, replaced or changed in size, or to an `.exit` that no longer says `unfinished`.
 - If reading a stream fails partway, what came before is still shown or saved, and the code is 2.
-- A file that's still growing is read only to the size that it had, so it counts as cut short. To
-  follow a running build, use a pipe.
+- A file that's still growing is read only to the size that it had, so a stream in one counts as cut
+  short. To follow a running build, use a pipe.

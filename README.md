@@ -85,7 +85,9 @@ A name, or one frame's output, has at most 65,000 bytes.
   were read to events. Parsing samples, and the loop that hands them on and writes the stream, are
   only tested.
 - **Reused numbers.** A frame goes to the channel that last opened its number, and is refused if
-  that has closed. The packer never gives two open channels one number.
+  that has closed. The packer never gives two open channels one number. If another runner leaves
+  out a close and an open, and still gets its checksums right, two jobs can be mixed up, and only
+  the exit code of 3 and its message say so.
 - **Damage.** `view` and `unpack` conclude with 0 or 1 only if the input was the header, frames with
   the right checksums, the end mark and nothing more, with no order repeated or left out, and none
   of the other faults that NOTES.md lists. It's 0 only if every job has an exit code too. Checksums
@@ -105,16 +107,19 @@ A name, or one frame's output, has at most 65,000 bytes.
   job's `.exit` file is made saying `unfinished`, and is only replaced by that job's exit code,
   after the output before it has been written. The summary is built to say the same of each job. No
   two channels share a file name, and none has a slash or is `.` or `..`. The folder was empty once
-  it was locked, and no file is made or replaced in any other way. The proof stops at the calls that
-  write, so what they leave on the disk is only tested, as are printing the summary and how a job's
-  name is simplified.
+  it was locked, and no file is made or replaced in any other way. Before each later write, a file
+  is checked for having been replaced or changed in size, or an `.exit` file for what it says. A
+  change between the check and the write isn't noticed. The proof stops at the calls that write, so
+  what they leave on the disk is only tested, as are remembering each file's size and identity,
+  printing the summary and how a job's name is simplified.
 
 That all output is shown or saved is proved of a run in which no write fails. Choosing the command,
-and passing its exit code on from `main`, are only tested.
+giving it its options, and passing its exit code on from `main` are only tested.
 
 **Tested.** Generated builds, and generated streams from another runner, are compared with plain
 models, through `unpack` and every style of `view`. Those streams take numbers over, write after an
 exit, leave channels unopened, and split CR LF and characters between frames, and they're tried with
 each kind of damage. Other tests cover the options, failing reads and writes, two runs at once, and
 a file that appears in the folder midway. Scripts check the format against a second implementation,
-and run 30 MB of binary output and 2,000 jobs at once through the built program.
+change files under a running `unpack`, try to make `pack` write over its samples, and run 30 MB of
+binary output and 2,000 jobs at once through the built program.
