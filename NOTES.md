@@ -1,17 +1,7 @@
 # Notes
 
 ## Open questions about the spec
-SPEC.md is a brief, so these were decided here.
-- **Must it read an existing runner's frames or samples?** None are given, so both formats are this
-  program's own.
-- **What is a "faithful order"?** The order in which the jobs finished writing the lines, which is
-  the order of the samples. It isn't the order in the pipe, since taking turns changes that.
-- **When is a job "busy"?** When it has written output that the pipe hasn't carried yet. That needs
-  a pipe with a speed, so packing takes a rate.
-- **What happens after damage?** Reading stops there. A lost frame might have given a channel number
-  to another job, so nothing after it can be trusted.
-
-These have been seen to happen, and are the owner's to decide.
+TICKET.md answers these, and each goes when it's fixed.
 - **May another runner drop frames after it numbers them, but before it checksums them?** If it
   drops a close and an open, the new job's output or exit code goes to the number's last owner,
   against rules 2 and 3. The gap looks like a backlog until the end mark, so only then is it
@@ -19,15 +9,8 @@ These have been seen to happen, and are the owner's to decide.
 - **Should `pack` go by the clock when its input is quiet?** It sends a sample only once a later one
   arrives or the input ends, since others may share its time. So the last line before a build hangs
   isn't shown while it hangs. With a timer it would be, but the same samples could pack differently.
-- **Should samples have an end mark?** Without one, samples that stop between two lines make a whole
-  stream, as does a file of them that's still growing. Jobs that were running show as unfinished,
-  but nothing says that later ones are missing, and the code can be 0.
-- **Should fair turns mean equal bytes?** A turn takes only whole frames. With turns of 1,024, a job
-  that writes 1,025 bytes at a time gets half as much of the pipe as one that writes 1,024.
 - **Should Ctrl-C finish the view?** A signal ends `view` at once, without the lines that it holds
   or the unfinished jobs. It also leaves a hidden `.saving~` file beside `pack -o`'s.
-- **Should a `]` in a name be escaped?** A job named `x exit] 0` has lines that begin
-  `[1 x exit] 0`, even if it's unfinished. It can't use another job's id, or change the exit code.
 
 ## Rules that must always hold
 1. Each channel's bytes come back exactly and in order.
@@ -41,6 +24,16 @@ These have been seen to happen, and are the owner's to decide.
 7. Unpacking never overwrites a file of mine, and never writes outside the folder that I named.
 
 ## Other rules that a user would notice
+- The samples and the stream are this program's own formats. It reads no existing runner's.
+- A "faithful order" is the order in which the jobs finished writing the lines, which is the order
+  of the samples. It isn't the order in the pipe, since taking turns changes that.
+- A job is "busy" when it has written output that the pipe hasn't carried yet.
+- Reading stops at damage, and nothing after it is shown or saved.
+- Samples have no end mark. Ones that stop between two lines make a whole stream, as does a file of
+  them that's still growing. Jobs that were running show as unfinished, but the code can be 0.
+- A turn takes only whole frames. With turns of 1,024, a job that writes 1,025 bytes at a time gets
+  half as much of the pipe as one that writes 1,024.
+- A `]` in a name isn't escaped, so a job named `x exit] 0` has lines that begin `[1 x exit] 0`.
 - Output after a job's exit sample starts a new job of that name, as a retry does.
 - Blank lines among the samples are skipped. An unknown field or a null is an error.
 - After a bad sample or a failed read, `-o` leaves its file alone. A stream that's printed, or sent
