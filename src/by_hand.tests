@@ -11,15 +11,17 @@ pub fn opens(job: JobId, role: Role, name: Str) -> Content {
 
 pub fn writes(text: Str) -> Content { :write(copy text.bytes) }
 
+pub fn stream_of(sent: [Sent], orders: [Size] = []) -> List<u8> { framed(frames_of(sent, orders)) }
+
 // The frames' orders count from 0 unless they're given.
-pub fn stream_of(sent: [Sent], orders: [Size] = []) -> List<u8> {
+pub fn frames_of(sent: [Sent], orders: [Size] = []) -> List<Frame> {
   var numbered = List<Frame>()
   for at, (number, content) in sent {
     order = if orders.is_empty() { at } else { orders[at] }
     numbered.push(Frame { number, stamp: Stamp { order, ms: 0 }, content })
   }
 
-  framed(numbered)
+  numbered
 }
 
 pub fn framed(sent: [Frame]) -> List<u8> {

@@ -2,7 +2,7 @@
 import codec
 import json
 import random { Rng }
-import ./by_hand { Sent, framed, opens, stream_of, writes }
+import ./by_hand { Sent, framed, frames_of, opens, stream_of, writes }
 import ./events { Channel }
 import ./model { Step }
 import ./other_runner
@@ -155,6 +155,31 @@ test "half lines on a reused number stay apart, even if it was never closed" wit
       "[1 cc out, no newline] half",
       "[1 cc unfinished] no exit frame",
     ])
+  })
+}
+
+test "a job whose closes were dropped doesn't get the next job's output and exit code"
+    with scenarios {
+  var numbered = frames_of([
+    (0, opens(1, :out, "test")),
+    (1, opens(1, :exit, "test")),
+    (0, writes("FAIL: ")),
+    (0, :close),
+    (1, :exit(1)),
+    (0, opens(2, :out, "lint")),
+    (1, opens(2, :exit, "lint")),
+    (0, writes("all ok\n")),
+    (1, :exit(0)),
+  ])
+
+  numbered.remove_range(3, 7)
+  with_tool(() => {
+    shown = run_command("view", input: framed(numbered))
+    expect shown.stdout == "[1 test out, no newline] FAIL: \n[1 test unfinished] no exit frame\n"
+    unpacked = run_command("unpack --into logs", input: framed(numbered))
+    expect shown.exit_code == 3 and unpacked.exit_code == 3
+    expect read_file("logs/1-test.out") == "FAIL: "
+    expect read_file("logs/1-test.exit") == "unfinished\n"
   })
 }
 
