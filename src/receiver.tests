@@ -1,4 +1,7 @@
-import ./by_hand { Sent, opens, stream_of, writes }
+import random
+import ./by_hand { Sent, framed, opens, stream_of, writes }
+import ./other_runner
+import ./stream_model { owner, seen_in }
 
 fn receive(stream: [u8]) -> Roster {
   var receiver = Receiver.new(), received = List<Event>()
@@ -45,4 +48,20 @@ test "orders may cross between jobs, but each appears once and none is left out"
   expect receive(stream_of(sent, [0, 1, 1])) fails :out_of_order
   expect receive(stream_of(sent, [0, 2, 2])) fails :out_of_order
   expect receive(stream_of(sent, [0, 1, 3])) fails :left_out
+}
+
+test "whichever frames a runner drops, the rest reach their own channels or none" (seed: u64) {
+  var rng = random.new(seed)
+  share = each(0.05, 0.2, 0.5)
+  kept = seen_in(other_runner.whole(edit rng)).filter(_ => not rng.chance(share))
+
+  var receiver = Receiver.new(), received = List<Event>()
+  receiver.feed(framed(kept.map(seen => seen.frame)), edit received) catch _ {}
+  for at, event in received { expect event.channel == kept[at].channel }
+
+  // It stops only at a frame whose channel doesn't have the number.
+  if kept.get(received.size) is some(next) {
+    expect next.frame.content is not :open(_, _)
+    expect owner(kept[..received.size], next.frame.number) != next.channel
+  }
 }
