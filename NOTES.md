@@ -2,10 +2,6 @@
 
 ## Open questions about the spec
 TICKET.md answers these, and each goes when it's fixed.
-- **May another runner drop frames after it numbers them, but before it checksums them?** If it
-  drops a close and an open, the new job's output or exit code goes to the number's last owner,
-  against rules 2 and 3. The gap looks like a backlog until the end mark, so only then is it
-  reported, with 3. Preventing it takes a job's id in every frame. `pack` never does this.
 - **Should `pack` go by the clock when its input is quiet?** It sends a sample only once a later one
   arrives or the input ends, since others may share its time. So the last line before a build hangs
   isn't shown while it hangs. With a timer it would be, but the same samples could pack differently.
@@ -22,6 +18,7 @@ TICKET.md answers these, and each goes when it's fixed.
    were written.
 6. A stream that was cut short or damaged never passes for a whole one.
 7. Unpacking never overwrites a file of mine, and never writes outside the folder that I named.
+8. Whichever frames a runner drops, no job is shown or saved with another's output or exit code.
 
 ## Other rules that a user would notice
 - The samples and the stream are this program's own formats. It reads no existing runner's.
@@ -47,6 +44,9 @@ TICKET.md answers these, and each goes when it's fixed.
 - A stream counts as damaged if it opens a job's channel twice, gives a job two names, puts output
   on an exit channel or an exit code on another, repeats or skips an order, lets a job's orders go
   down, or has bytes after its end.
+- Dropped frames that leave every other frame on its own number look like a backlog, so they're only
+  reported at the end mark, with 3. By then a job may have been shown or saved with a gap in its own
+  output, and with its own exit code.
 - A half line is shown when its channel closes, or else at the end of the view, with the last time
   that the view reached.
 - The view drops the CR of a CR LF, unless it's `--raw`. Names are always escaped.

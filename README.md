@@ -57,20 +57,32 @@ at most one of these:
 
 ## The stream
 
-The bytes `JMX1`, and then frames. A frame is its body's size (2 bytes), the body, and a CRC-32
-(4 bytes) of all sizes and bodies so far, with both numbers big-endian. An empty body ends the
-stream. Any other starts with three LEB128 numbers: the channel number, the order and the time in
-milliseconds. Orders count all frames from 0 as the jobs produced them, before they took turns.
+The bytes `JMX2`, and then frames. A frame is its body's size (2 bytes), the body, and a CRC-32
+(4 bytes, as zlib's) of all sizes and bodies so far, with both numbers big-endian. An empty body ends
+the stream. Any other starts with four unsigned LEB128 numbers:
+
+1. The channel number, which a channel has from its open to its close, and which may then be reused.
+2. The order. Orders count all frames from 0 as the jobs produced them, before they took turns.
+3. The time in milliseconds.
+4. The channel that the frame is meant for: 3 times its job's id, plus 0 for the job's output, 1 for
+   its error or 2 for its exit channel. No two jobs in a stream have the same id.
+
 Then comes one of:
 
 | Letter | Followed by | It |
 |-|-|-|
-| `O` | `o`, `e` or `x`; the job's id in LEB128; its name in UTF-8 | opens the job's output, error or exit channel on this number |
-| `W` | bytes | carries output |
+| `O` | the job's name in UTF-8 | opens the channel on this number |
+| `W` | bytes | carries output, on an output or error channel |
 | `C` | | closes the channel, and frees its number |
-| `X` | the code, in zigzag LEB128 | reports the exit code, and closes the exit channel |
+| `X` | the code, in zigzag LEB128 | reports the exit code on the exit channel, and closes it |
 
-A name, or one frame's output, has at most 65,000 bytes.
+So `00 08 01 05 28 04 57 68 69 0a` and a checksum say that on number 1, as frame 5, at 40 ms, job 1
+wrote `hi\n` to its error channel. A name has 1 to 65,000 bytes, and one frame's output at most
+65,000. A channel number, an order, a time and a job's id are at most 2^56.
+
+A `W`, `C` or `X` is damage unless its own channel last opened its number and hasn't closed it. So
+if a runner drops frames before it checksums them, the rest still can't go to the wrong channel.
+NOTES.md lists the other kinds of damage. The old format, `JMX1`, is refused with 3.
 
 ## What's proved, and what's tested
 
@@ -84,10 +96,10 @@ A name, or one frame's output, has at most 65,000 bytes.
   The proof runs from parsed samples to the bytes that `pack` is to write, and from the bytes that
   were read to events. Parsing samples, and the loop that hands them on and writes the stream, are
   only tested.
-- **Reused numbers.** A frame goes to the channel that last opened its number, and is refused if
-  that has closed. The packer never gives two open channels one number. If another runner leaves
-  out a close and an open, and still gets its checksums right, two jobs can be mixed up, and only
-  the exit code of 3 and its message say so.
+- **Reused numbers.** A frame goes to the channel that it names, and is refused unless that channel
+  last opened its number and hasn't closed it. The packer never gives two open channels one number.
+  Whichever frames a runner drops, each event that's passed on is one that it sent, with its own job
+  and channel.
 - **Damage.** `view` and `unpack` conclude with 0 or 1 only if the input was the header, frames with
   the right checksums, the end mark and nothing more, with no order repeated or left out, and none
   of the other faults that NOTES.md lists. It's 0 only if every job has an exit code too. Checksums

@@ -1,7 +1,10 @@
 // Builds streams frame by frame, as another runner might, including ones that `pack` never writes.
-import ./events { Channel, JobId, Role, Stamp }
-import ./frames { ChannelNumber, Content, Frame }
+import ./events { Action, Channel, Event, JobId, Role, Stamp }
+import ./frames { ChannelNumber, Frame }
 import ./wire
+
+// Only an open names its channel. The rest are meant for the one that last opened their number.
+pub type Content = open(Channel, Text) | write(List<u8>) | close | exit(Int)
 
 pub type Sent = (ChannelNumber, Content)
 
@@ -15,10 +18,19 @@ pub fn stream_of(sent: [Sent], orders: [Size] = []) -> List<u8> { framed(frames_
 
 // The frames' orders count from 0 unless they're given.
 pub fn frames_of(sent: [Sent], orders: [Size] = []) -> List<Frame> {
-  var numbered = List<Frame>()
+  var numbered = List<Frame>(), owners = Map<ChannelNumber, Channel>()
   for at, (number, content) in sent {
     order = if orders.is_empty() { at } else { orders[at] }
-    numbered.push(Frame { number, stamp: Stamp { order, ms: 0 }, content })
+    if content is :open(channel, _) { owners[number] = channel }
+    action: Action = match content {
+      :open(_, name) => :open(name)
+      :write(bytes) => :write(bytes)
+      :close => :close
+      :exit(code) => :exit(code)
+    }
+
+    event = Event { stamp: Stamp { order, ms: 0 }, channel: owners[number], action }
+    numbered.push(Frame { number, event })
   }
 
   numbered

@@ -1,43 +1,31 @@
-// Channel numbers. The Mux lends one to each open channel, and the Demux works out whose it is.
-// Nothing past the Demux sees a number, so reusing one can't mix anything up there.
+// Channel numbers. The Mux lends one to each open channel, and the Demux checks that a frame is on
+// its own channel's. Nothing past the Demux sees a number, so reusing one can't mix anything
+// up there.
 import ./counts
 import ./damage { Damage }
-import ./events { Action, Channel, Event }
-import ./frames { ChannelNumber, Content, Frame }
+import ./events { Channel, Event }
+import ./frames { ChannelNumber, Frame }
 import ./history { is_open }
 
 // The channel that last opened `number`, unless it has closed it.
 pub spec fn owner_of(sent: [Frame], number: ChannelNumber) -> Channel? {
   last = sent.last() else return none
-  if last.number != number or last.content is :write(_) {
+  if last.number != number or last.event.action is :write(_) {
     return owner_of(sent[..sent.size - 1], number)
   }
 
-  if last.content is :open(channel, _) { channel } else { none }
+  if last.event.action is :open(_) { last.event.channel } else { none }
 }
 
-// What `frame` means after `earlier`, or none if its number isn't open.
-pub spec fn meaning(earlier: [Frame], frame: Frame) -> Event? {
-  stamp = frame.stamp
-  match frame.content {
-    :open(channel, name) => Event { stamp, channel, action: :open(name) }
-    :write(payload) => Event {
-      stamp,
-      channel: try owner_of(earlier, frame.number),
-      action: :write(payload),
-    }
-    :close => Event { stamp, channel: try owner_of(earlier, frame.number), action: :close }
-    :exit(code) => Event {
-      stamp,
-      channel: try owner_of(earlier, frame.number),
-      action: :exit(code),
-    }
-  }
+// The frame opens its number, or is meant for the channel that has it.
+pub spec fn is_on_own_number(earlier: [Frame], frame: Frame) -> Bool {
+  frame.event.action is :open(_) or owner_of(earlier, frame.number) == frame.event.channel
 }
 
 pub spec fn carries(sent: [Frame], carried: [Event]) -> Bool {
-  sent.size == carried.size
-    and every at, frame in sent { meaning(sent[..at], frame) == carried[at] }
+  sent.size == carried.size and every at, frame in sent {
+    frame.event == carried[at] and is_on_own_number(sent[..at], frame)
+  }
 }
 
 pub type Mux {
@@ -75,28 +63,19 @@ pub fn Mux.frame_for(edit self, take event: Event) -> Frame {
   claim never panics except [counts.too_many]
   claim @events == old @events + [event] and @frames == old @frames + [result]
 
-  spec given = event
-  Event { stamp, channel, action } = take event
-  if action is :open(_) {
+  if event.action is :open(_) {
     lent = @spare_number()
-    @numbers[channel] = lent
+    @numbers[event.channel] = lent
   }
 
-  number = @numbers.get(channel) else panic("a channel is opened before it's used")
-  if action is :close | :exit(_) {
-    @numbers.swap_remove(channel)
+  number = @numbers.get(event.channel) else panic("a channel is opened before it's used")
+  if event.action is :close | :exit(_) {
+    @numbers.swap_remove(event.channel)
     @free.push(number)
   }
 
-  content: Content = match take action {
-    :open(name) => :open(channel, name)
-    :write(payload) => :write(payload)
-    :close => :close
-    :exit(code) => :exit(code)
-  }
-
-  frame = Frame { number, stamp, content }
-  @events = proof_only(@events + [given])
+  @events = proof_only(@events + [event])
+  frame = Frame { number, event }
   @frames = proof_only(@frames + [frame])
   frame
 }
@@ -123,42 +102,28 @@ pub fn Demux.new() -> Demux {
 // job.
 pub fn Demux.event_for(edit self, take frame: Frame) -> Event {
   spec number = (old frame).number
+  spec sent = (old frame).event
 
-  claim meaning(old @frames, frame) == if succeeds { some(result) } else { none }
-  claim if succeeds { @frames == old @frames + [frame] }
+  claim succeeds == is_on_own_number(old @frames, frame)
+  claim if succeeds { result == sent and @frames == old @frames + [frame] }
 
-  // A frame belongs to the channel that last opened its number, and is refused if that has closed.
-  claim match (old frame).content {
-    :open(channel, _) => succeeds and result.channel == channel and @channels.get(number) == channel
-    :write(_) => @channels.get(number) == (old @channels).get(number)
-    :close | :exit(_) => not @channels.has(number)
-  }
-
-  claim if (old frame).content is not :open(_, _) {
-    if (old @channels).get(number) is some(owner) {
-      succeeds and result.channel == owner
-    } else {
-      fails
-    }
+  // A frame is refused unless its own channel last opened its number, and hasn't closed it.
+  claim succeeds == (sent.action is :open(_) or (old @channels).get(number) == sent.channel)
+  claim if succeeds {
+    @channels.get(number)
+      == if sent.action is :close | :exit(_) { none } else { some(sent.channel) }
   }
 
   claim every other: ChannelNumber {
     other == number or @channels.get(other) == (old @channels).get(other)
   }
 
-  if frame.content is :open(opened, _) { @channels[frame.number] = opened }
-  channel = copy (@channels.get(frame.number) else fail Damage.not_open)
-  if frame.content is :close | :exit(_) { @channels.swap_remove(frame.number) }
+  if frame.event.action is :open(_) { @channels[frame.number] = frame.event.channel }
+  owner = @channels.get(frame.number) else fail Damage.not_open
+  if owner != frame.event.channel { fail Damage.wrong_owner }
+  if frame.event.action is :close | :exit(_) { @channels.swap_remove(frame.number) }
   @frames = proof_only(@frames + [frame])
-
-  action: Action = match take frame.content {
-    :open(_, name) => :open(name)
-    :write(payload) => :write(payload)
-    :close => :close
-    :exit(code) => :exit(code)
-  }
-
-  Event { stamp: frame.stamp, channel, action }
+  take frame.event
 }
 
 spec fn agree(mux: Mux, demux: Demux) -> Bool {

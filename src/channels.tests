@@ -1,4 +1,4 @@
-import ./events { Stamp }
+import ./events { Action, Stamp }
 
 const stamp = Stamp { order: 0, ms: 0 }
 
@@ -8,8 +8,8 @@ fn Mux.number_for(edit self, job: Size, take action: Action) -> ChannelNumber {
   @frame_for(Event { stamp, channel: out_of(job), action }).number
 }
 
-fn Demux.job_for(edit self, number: ChannelNumber, take content: Content) -> Size {
-  @event_for(Frame { number, stamp, content }).channel.job
+fn Demux.job_for(edit self, channel: Channel, take action: Action) -> Size {
+  @event_for(Frame { number: 0, event: Event { stamp, channel, action } }).channel.job
 }
 
 test "a number is used again once it's closed, and not before" {
@@ -24,17 +24,27 @@ test "a number is used again once it's closed, and not before" {
 
 test "a reused number belongs to its new job, even if the old one never closed it" {
   var demux = Demux.new()
-  expect demux.job_for(0, :open(out_of(1), "a")) == 1
-  expect demux.job_for(0, :write([])) == 1
-  if each(true, false) { expect demux.job_for(0, :close) == 1 }
-  expect demux.job_for(0, :open(out_of(2), "b")) == 2
-  expect demux.job_for(0, :write([])) == 2
+  expect demux.job_for(out_of(1), :open("a")) == 1
+  expect demux.job_for(out_of(1), :write([])) == 1
+  if each(true, false) { expect demux.job_for(out_of(1), :close) == 1 }
+  expect demux.job_for(out_of(2), :open("b")) == 2
+  expect demux.job_for(out_of(2), :write([])) == 2
 }
 
 test "a number that isn't open is refused" {
   var demux = Demux.new()
-  expect demux.job_for(0, :write([])) fails :not_open
-  _ = demux.job_for(0, :open(out_of(1), "a"))
-  _ = demux.job_for(0, each(Content.close, Content.exit(0)))
-  expect demux.job_for(0, :write([])) fails :not_open
+  expect demux.job_for(out_of(1), :write([])) fails :not_open
+  _ = demux.job_for(out_of(1), :open("a"))
+  _ = demux.job_for(out_of(1), each(Action.close, Action.exit(0)))
+  expect demux.job_for(out_of(1), :write([])) fails :not_open
+}
+
+test "another channel's number is refused, even if both are one job's" {
+  var demux = Demux.new()
+  _ = demux.job_for(out_of(1), :open("a"))
+  other = each(out_of(2), Channel { job: 1, role: :err }, Channel { job: 1, role: :exit })
+  expect demux.job_for(
+    other,
+    each(Action.write([]), Action.close, Action.exit(0)),
+  ) fails :wrong_owner
 }

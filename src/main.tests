@@ -6,7 +6,7 @@ import ./by_hand { Sent, framed, frames_of, opens, stream_of, writes }
 import ./events { Channel }
 import ./model { Step }
 import ./other_runner
-import ./stream_model { Seen, seen_in }
+import ./stream_model { seen_in }
 import server/scenarios {
   CommandResult, becomes_true, check_all_or_nothing, check_concurrent, main_host, read_file,
   read_file_bytes, remove_file, run_command, start_command, wait, write_file,
@@ -138,6 +138,28 @@ test "--as-sent shows the turns" with scenarios {
   })
 }
 
+test "--as-sent shows a small job's line between a big one's, on a slow pipe" with scenarios {
+  given = [
+    `{"at": 0, "job": "big", "out": "b1.\nb2.\nb3.\n"}`,
+    `{"at": 1, "job": "small", "out": "s1.\n"}`,
+    `{"at": 900, "job": "small", "exit": 0}`,
+    `{"at": 901, "job": "big", "exit": 2}`,
+  ]
+
+  with_tool(() => {
+    write_file("samples", given.join("\n"))
+    expect run_command("pack samples --rate 1 --turn 4 -o saved") == CommandResult {}
+    expect run_command("view --as-sent saved") == printed(0, [
+      "[1 big out] b1.",
+      "[2 small out] s1.",
+      "[1 big out] b2.",
+      "[1 big out] b3.",
+      "[2 small exit] 0",
+      "[1 big exit] 2",
+    ])
+  })
+}
+
 test "half lines on a reused number stay apart, even if it was never closed" with scenarios {
   stream = stream_of([
     (0, opens(1, :out, "cc")),
@@ -180,6 +202,51 @@ test "a job whose closes were dropped doesn't get the next job's output and exit
     expect shown.exit_code == 3 and unpacked.exit_code == 3
     expect read_file("logs/1-test.out") == "FAIL: "
     expect read_file("logs/1-test.exit") == "unfinished\n"
+  })
+}
+
+test "a stream in the old format is refused, and nothing of it is shown" with scenarios {
+  // Job 1, e2e, writes "FAIL: " and is then given another's "all ok" and exit code.
+  old_frames = [
+    "4a4d583100090000064f6f016532653726583100090101134f78016532653615473a000a000214574641",
+    "494c3a2009077a52000b00071e57616c6c206f6b0a5e0e2542000501087a58000e66436d00007e5f1959",
+  ]
+
+  stream = codec.from_hex(old_frames.join("")) else panic("it's hex")
+  refusal = CommandResult {
+    exit_code: 3,
+    stderr: "jobmux: at byte 0: this stream has the old format, JMX1\n",
+  }
+
+  with_tool(() => {
+    expect run_command(each("view", "unpack --into logs"), input: stream) == refusal
+    expect read_file("logs/1-e2e.exit") is none
+  })
+}
+
+test "a retry after a lost job is shown and saved apart from it" with scenarios {
+  given = [
+    `{"at": 0, "job": "test", "out": "FAIL: "}`,
+    `{"at": 2, "job": "test", "lost": true}`,
+    `{"at": 5, "job": "lint", "out": "all ok\n"}`,
+    `{"at": 6, "job": "lint", "exit": 0}`,
+    `{"at": 7, "job": "test", "err": "waiting for lock\n"}`,
+    `{"at": 7, "job": "test", "out": "test_net ... "}`,
+  ]
+
+  with_tool(() => {
+    stream = packed(given.join("\n"))
+    expect run_command("view", input: stream) == printed(1, [
+      "[1 test out, no newline] FAIL: ",
+      "[2 lint out] all ok",
+      "[2 lint exit] 0",
+      "[3 test err] waiting for lock",
+      "[3 test out, no newline] test_net ... ",
+      "[1 test unfinished] no exit frame",
+      "[3 test unfinished] no exit frame",
+    ])
+    expect run_command("unpack --into logs", input: stream)
+      == printed(1, ["1 test: unfinished", "2 lint: exit 0", "3 test: unfinished"])
   })
 }
 
@@ -487,7 +554,7 @@ fn files_in(folder: Str) -> Map<Text, List<u8>> {
 }
 
 // Expects every way of reading `stream` to give just what the model makes of `trusted`.
-fn expect_read_as(edit rng: Rng, stream: [u8], trusted: [Seen], exit_code: Int, stderr: Str) {
+fn expect_read_as(edit rng: Rng, stream: [u8], trusted: [Event], exit_code: Int, stderr: Str) {
   for flags in 0..8 {
     style = Style { times: (flags & 1) != 0, raw: (flags & 2) != 0, as_sent: (flags & 4) != 0 }
     var arguments = "view"
@@ -533,17 +600,16 @@ test "the other runner's streams often have what pack's never do" {
   var found = Map<Text, Int>()
   for seed in 0..40 {
     var rng = random.new(u64(seed))
-    all = seen_in(other_runner.whole(edit rng))
+    sent = other_runner.whole(edit rng)
+    all = seen_in(sent)
     for at, seen in all {
       earlier = all[..at]
       job = stream_model.jobs_in(earlier).first_where(each => each.id == seen.channel.job)
-      if earlier.any(other => other.frame.stamp.order > seen.frame.stamp.order) {
-        found.increment("overtaken")
-      }
+      if earlier.any(other => other.stamp.order > seen.stamp.order) { found.increment("overtaken") }
 
-      held = stream_model.output(earlier, stream_model.owner(earlier, seen.frame.number)).last()
-      match seen.frame.content {
-        :open(_, _) => if held is some(byte) and byte != '\n' { found.increment("taken over") }
+      held = stream_model.output(earlier, stream_model.owner(sent[..at], sent[at].number)).last()
+      match seen.action {
+        :open(_) => if held is some(byte) and byte != '\n' { found.increment("taken over") }
         :write(bytes) => {
           if job?.exit_code is not none { found.increment("output after exit") }
           if held == '\r' and bytes.first() == '\n' { found.increment("split CR LF") }

@@ -4,9 +4,9 @@ import crc
 import random { Rng }
 import ./by_hand { framed }
 import ./damage { Damage }
-import ./events { Channel, Role, Stamp }
-import ./frames { Content, Frame }
-import ./stream_model { Seen, fault_in, names, owner, seen_in }
+import ./events { Action, Channel, Event, Role, Stamp }
+import ./frames { Frame }
+import ./stream_model { fault_in, name_in, names, owner, seen_in }
 
 // Ids needn't start from 1 or be close together.
 const job_ids: List<Size> = [0, 1, 11, 300, 1 << 56]
@@ -30,8 +30,8 @@ fn pick<T: Copy>(edit rng: Rng, choices: [T]) -> T { choices[rng.below(choices.s
 pub fn whole(edit rng: Rng) -> List<Frame> {
   var sent = List<Frame>()
   for _ in 0..rng.below(150) {
-    frame = next_frame(edit rng, seen_in(sent))
-    if fault_in(seen_in(sent), frame) is none { sent.push(frame) }
+    frame = next_frame(edit rng, sent)
+    if fault_in(sent, frame) is none { sent.push(frame) }
   }
 
   // Any order of writing will do that keeps each job's frames in the order that they have here.
@@ -39,7 +39,7 @@ pub fn whole(edit rng: Rng) -> List<Frame> {
   for order in 0..sent.size {
     job = unnumbered[if rng.chance(0.5) { 0 } else { rng.below(unnumbered.size) }].channel.job
     first = unnumbered.find_where(seen => seen.channel.job == job) else panic("it was just picked")
-    sent[places.remove(first)].stamp.order = order
+    sent[places.remove(first)].event.stamp.order = order
     unnumbered.remove(first)
   }
 
@@ -47,23 +47,27 @@ pub fn whole(edit rng: Rng) -> List<Frame> {
 }
 
 // A frame that may or may not be allowed after `earlier`.
-fn next_frame(edit rng: Rng, earlier: [Seen]) -> Frame {
+fn next_frame(edit rng: Rng, earlier: [Frame]) -> Frame {
   number = pick(edit rng, [0, 1, 2, 200])
-  channel = owner(earlier, number)
-  content: Content = match rng.below(12) {
+  all = seen_in(earlier)
+  var channel = owner(earlier, number) else any_channel(edit rng)
+  action: Action = match rng.below(12) {
     0..=2 => {
-      job = pick(edit rng, job_ids)
-      name =
-        earlier.first_where(seen => seen.channel.job == job)?.name() else pick(edit rng, names).text
-      :open(Channel { job, role: pick(edit rng, Role.all) }, copy name)
+      channel = any_channel(edit rng)
+      first = all.first_where(seen => seen.channel.job == channel.job)
+      :open(copy if first is some(seen) { name_in(seen) } else { pick(edit rng, names).text })
     }
     3 => :close
-    4..=6 if channel?.role != :out => :exit(pick(edit rng, [0, 1, -9, Int.min_value()]))
-    else => :write(more_output(edit rng, stream_model.output(earlier, channel)))
+    4..=6 if channel.role != :out => :exit(pick(edit rng, [0, 1, -9, Int.min_value()]))
+    else => :write(more_output(edit rng, stream_model.output(all, channel)))
   }
 
   ms = pick(edit rng, [0, 7, 1000, 12_345, 123_456_789])
-  Frame { number, stamp: Stamp { order: earlier.size, ms }, content }
+  Frame { number, event: Event { stamp: Stamp { order: earlier.size, ms }, channel, action } }
+}
+
+fn any_channel(edit rng: Rng) -> Channel {
+  Channel { job: pick(edit rng, job_ids), role: pick(edit rng, Role.all) }
 }
 
 fn more_output(edit rng: Rng, written: [u8]) -> List<u8> {
@@ -93,6 +97,11 @@ pub fn broken(edit rng: Rng, damage: Damage) -> Broken? {
   match damage {
     :not_a_stream => {
       stream[rng.below(4)] ^= u8(rng.between(1, 255))
+      if stream.starts_with("JMX1") { return none }
+      return Broken { stream, trusted: [], position: 0 }
+    }
+    :old_format => {
+      stream[3] = '1'
       return Broken { stream, trusted: [], position: 0 }
     }
     :after_end => {
@@ -100,9 +109,9 @@ pub fn broken(edit rng: Rng, damage: Damage) -> Broken? {
       return Broken { stream: stream + more, trusted: sent, position: stream.size }
     }
     :left_out => {
-      gap = sent[at].stamp.order
+      gap = sent[at].event.stamp.order
       for edit frame in sent {
-        if frame.stamp.order >= gap { frame.stamp.order += 1 }
+        if frame.event.stamp.order >= gap { frame.event.stamp.order += 1 }
       }
 
       return Broken { stream: framed(sent), trusted: sent, position: framed(sent).size }
@@ -114,12 +123,12 @@ pub fn broken(edit rng: Rng, damage: Damage) -> Broken? {
       stream[rng.between(start + 2, end - 1)] ^= u8(rng.between(1, 255))
     }
     :bad_frame => {
-      sent.insert(at, Frame { ..sent[at], content: :close })
+      sent.insert(at, Frame { ..sent[at], event: Event { ..sent[at].event, action: :close } })
       stream = framed(sent)
       garble(edit stream, sent[..=at])
     }
-    :not_open | :reopened | :renamed | :wrong_channel | :out_of_order => {
-      sent.insert(at, try forbidden_frame(edit rng, seen_in(sent[..at]), damage))
+    :not_open | :wrong_owner | :reopened | :renamed | :wrong_channel | :out_of_order => {
+      sent.insert(at, try forbidden_frame(edit rng, sent[..at], damage))
       stream = framed(sent)
     }
   }
@@ -138,14 +147,18 @@ fn garble(edit stream: List<u8>, sent: [Frame]) {
   }
 }
 
-fn forbidden_frame(edit rng: Rng, earlier: [Seen], damage: Damage) -> Frame? {
+fn forbidden_frame(edit rng: Rng, earlier: [Frame], damage: Damage) -> Frame? {
   for _ in 0..100 {
     var frame = next_frame(edit rng, earlier)
-    frame.stamp.order = rng.below(150)
-    if rng.chance(0.2) and frame.content is :open(channel, _) {
-      frame.content = :open(channel, copy pick(edit rng, names).text)
+    frame.event.stamp.order = rng.below(150)
+    if rng.chance(0.2) and frame.event.action is :open(_) {
+      frame.event.action = :open(copy pick(edit rng, names).text)
     } else if rng.chance(0.2) {
-      frame.content = :exit(0)
+      frame.event.action = :exit(0)
+    } else if rng.chance(0.2) {
+      frame.event.channel.role = pick(edit rng, Role.all)
+    } else if rng.chance(0.2) {
+      frame.event.channel.job = pick(edit rng, job_ids)
     }
 
     if fault_in(earlier, frame) == damage { return frame }

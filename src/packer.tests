@@ -12,7 +12,7 @@ fn sent(rate: Rate, given: [Sample]) -> Text {
   var reader = wire.Reader.new(), pieces = List<Text>()
   reader.add(stream)
   while reader.next() is some(frame) {
-    if frame.content is :write(payload) { pieces.push(payload.utf8_lossy()) }
+    if frame.event.action is :write(payload) { pieces.push(payload.utf8_lossy()) }
   }
 
   reader.finish()

@@ -1,5 +1,5 @@
 // Turns a stream's bytes into events, and passes on only those that can be trusted.
-import ./channels { Demux, carries, meaning, owner_of }
+import ./channels { Demux, carries, is_on_own_number, owner_of }
 import ./counts
 import ./damage { Damage }
 import ./events { Event }
@@ -41,11 +41,11 @@ spec fn Receiver.is_in_step(self) -> Bool {
     }
 }
 
-// The frame after the trusted ones is on a number that isn't open, or breaks a rule of the format.
+// The frame after the trusted ones is on a number that isn't its own, or breaks a rule of the
+// format.
 pub spec fn Receiver.is_at_bad_frame(self) -> Bool {
   frame = @reader.passed.get(@events().size) else return false
-  event = meaning(@trusted_frames(), frame) else return true
-  not is_acceptable(@events(), event)
+  not is_on_own_number(@trusted_frames(), frame) or not is_acceptable(@events(), frame.event)
 }
 
 // It has read a stream to its end mark, and no order is left out.

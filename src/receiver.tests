@@ -1,7 +1,7 @@
 import random
 import ./by_hand { Sent, framed, opens, stream_of, writes }
 import ./other_runner
-import ./stream_model { owner, seen_in }
+import ./stream_model { owner }
 
 fn receive(stream: [u8]) -> Roster {
   var receiver = Receiver.new(), received = List<Event>()
@@ -53,15 +53,15 @@ test "orders may cross between jobs, but each appears once and none is left out"
 test "whichever frames a runner drops, the rest reach their own channels or none" (seed: u64) {
   var rng = random.new(seed)
   share = each(0.05, 0.2, 0.5)
-  kept = seen_in(other_runner.whole(edit rng)).filter(_ => not rng.chance(share))
+  kept = other_runner.whole(edit rng).filter(_ => not rng.chance(share))
 
   var receiver = Receiver.new(), received = List<Event>()
-  receiver.feed(framed(kept.map(seen => seen.frame)), edit received) catch _ {}
-  for at, event in received { expect event.channel == kept[at].channel }
+  receiver.feed(framed(kept), edit received) catch _ {}
+  for at, event in received { expect event == kept[at].event }
 
   // It stops only at a frame whose channel doesn't have the number.
   if kept.get(received.size) is some(next) {
-    expect next.frame.content is not :open(_, _)
-    expect owner(kept[..received.size], next.frame.number) != next.channel
+    expect next.event.action is not :open(_)
+    expect owner(kept[..received.size], next.number) != next.event.channel
   }
 }

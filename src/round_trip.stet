@@ -1,11 +1,13 @@
-// What a Receiver makes of a Packer's stream. This is only here to be proved.
+// What a Receiver makes of a Packer's stream, or another runner's. This is only here to be proved.
 //
 // Each lemma is about any Packer and any Receiver, so it holds after any samples, at any rate and
 // turn size, and however the stream's bytes were split on their way.
 import ./events { Channel, JobId }
+import ./frames { Frame }
 import ./history { has_exit, of_job, output_of }
 import ./packer { Packer }
 import ./receiver { Receiver }
+import ./wire
 
 // The receiver has been fed the packer's bytes, or the start of them.
 spec fn is_reading(receiving: Receiver, packing: Packer) -> Bool {
@@ -80,6 +82,18 @@ pub proof fn is_whole_unless_cut(packing: Packer, receiving: Receiver) {
 
   follows(packing, receiving)
   if packing.is_finished() { packing.leaves_no_gaps() }
+}
+
+// Whichever of its frames a runner drops before it checksums the rest, all that's passed on is what
+// those frames' own jobs did, on those very channels.
+pub proof fn drops_mix_nothing_up(numbered: [Frame], kept: [Frame], receiving: Receiver) {
+  require every frame in kept { numbered.has(frame) }
+  require receiving.reader.given.is_prefix_of(wire.whole_stream(kept))
+  claim every event in receiving.events() {
+    any frame in numbered { frame.event == event }
+  }
+
+  receiving.reader.follows(kept)
 }
 
 proof fn follows(packing: Packer, receiving: Receiver) {

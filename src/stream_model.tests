@@ -1,7 +1,7 @@
 // What should come of anyone's frames, worked out from README.md and NOTES.md by looking back over
 // the whole stream each time. It shares the program's types, and none of its code.
 import ./damage { Damage }
-import ./events { Channel, JobId, Role }
+import ./events { Channel, Event, JobId, Role }
 import ./frames { Frame }
 import ./screen { Style }
 
@@ -14,73 +14,64 @@ pub const names: List<Name> = [
   Name { text: "a\n\u{0}", shown: `a\x0a\x00`, in_file: "a__" },
 ]
 
-// A frame, and the channel that it's for.
-pub data Seen { frame: Frame, channel: Channel }
-
-pub fn Seen.name(self) -> Str {
-  if @frame.content is :open(_, name) { name } else { panic("a job's first frame is an open") }
+pub fn name_in(first: Event) -> Str {
+  if first.action is :open(name) { name } else { panic("a job's first frame is an open") }
 }
 
-pub fn owner(earlier: [Seen], number: Size) -> Channel? {
-  latest = try earlier.last_where(seen => seen.frame.number == number)
-  if latest.frame.content is :close | :exit(_) { none } else { latest.channel }
+pub fn owner(earlier: [Frame], number: Size) -> Channel? {
+  latest = (try earlier.last_where(frame => frame.number == number)).event
+  if latest.action is :close | :exit(_) { none } else { latest.channel }
 }
 
-fn channel_for(earlier: [Seen], frame: Frame) -> Channel? {
-  if frame.content is :open(channel, _) { channel } else { owner(earlier, frame.number) }
-}
-
-// Each frame has to be on a number that's open.
-pub fn seen_in(sent: [Frame]) -> List<Seen> {
-  var all = List<Seen>()
-  for frame in sent {
-    all.push(Seen { frame, channel: channel_for(all, frame) else panic("its number is open") })
-  }
-
-  all
-}
+pub fn seen_in(sent: [Frame]) -> List<Event> { sent.map(frame => frame.event) }
 
 // Why `frame` can't follow `earlier`, if it can't.
-pub fn fault_in(earlier: [Seen], frame: Frame) -> Damage? {
-  channel = channel_for(earlier, frame) else return :not_open
-  order = frame.stamp.order
+pub fn fault_in(sent: [Frame], frame: Frame) -> Damage? {
+  Event { stamp, channel, action } = frame.event
+  if action is not :open(_) {
+    has_number = owner(sent, frame.number) else return :not_open
+    if has_number != channel { return :wrong_owner }
+  }
+
+  earlier = seen_in(sent)
+  order = stamp.order
   own = earlier.filter(seen => seen.channel.job == channel.job)
-  if earlier.any(seen => seen.frame.stamp.order == order) { return :out_of_order }
-  if frame.content is :write(_) and channel.role is :exit { return :wrong_channel }
-  if frame.content is :exit(_) and channel.role is not :exit { return :wrong_channel }
-  if own.any(seen => seen.frame.stamp.order > order) { return :out_of_order }
-  :open(_, name) = frame.content else return none
-  if own.first() is some(first) and first.name() != name { return :renamed }
+  if earlier.any(seen => seen.stamp.order == order) { return :out_of_order }
+  if action is :write(_) and channel.role is :exit { return :wrong_channel }
+  if action is :exit(_) and channel.role is not :exit { return :wrong_channel }
+  if own.any(seen => seen.stamp.order > order) { return :out_of_order }
+  :open(name) = action else return none
+  if own.first() is some(first) and name_in(first) != name { return :renamed }
   if own.any(seen => seen.channel == channel) { :reopened } else { none }
 }
 
-pub fn output(all: [Seen], channel: Channel?) -> List<u8> {
+pub fn output(all: [Event], channel: Channel?) -> List<u8> {
   all.flat_map(seen => {
-    if seen.channel == channel and seen.frame.content is :write(bytes) { copy bytes } else { [] }
+    if seen.channel == channel and seen.action is :write(bytes) { copy bytes } else { [] }
   })
 }
 
 pub data Job { id: JobId, name: Name, exit_code: Int? }
 
 // In the order in which the stream first mentions them.
-pub fn jobs_in(all: [Seen]) -> List<Job> {
+pub fn jobs_in(all: [Event]) -> List<Job> {
   var jobs = List<Job>()
   for seen in all {
     id = seen.channel.job
     if jobs.all(job => job.id != id) {
-      name = names.first_where(each => each.text == seen.name()) else panic("it's one of ours")
+      name = names.first_where(each => each.text == name_in(seen)) else panic("it's one of ours")
       jobs.push(Job { id, name, exit_code: none })
     }
 
     for edit job in jobs {
-      if job.id == id and seen.frame.content is :exit(code) { job.exit_code = code }
+      if job.id == id and seen.action is :exit(code) { job.exit_code = code }
     }
   }
 
   jobs
 }
 
-pub fn summary(all: [Seen]) -> Text {
+pub fn summary(all: [Event]) -> Text {
   jobs_in(all)
     .map(job => {
       ending = if job.exit_code is some(code) { "exit {code}" } else { "unfinished" }
@@ -90,7 +81,7 @@ pub fn summary(all: [Seen]) -> Text {
 }
 
 // Every file that unpacking makes, by its name.
-pub fn files(all: [Seen]) -> Map<Text, List<u8>> {
+pub fn files(all: [Event]) -> Map<Text, List<u8>> {
   var made = Map<Text, List<u8>>()
   for job in jobs_in(all) {
     stem = "{job.id}-{job.name.in_file}"
@@ -109,14 +100,14 @@ pub fn files(all: [Seen]) -> Map<Text, List<u8>> {
 
 data Screen { style: Style, jobs: List<Job>, ms: Int = 0, printed: List<u8> = [] }
 
-pub fn shown(all: [Seen], style: Style) -> List<u8> {
+pub fn shown(all: [Event], style: Style) -> List<u8> {
   var screen = Screen { style, jobs: jobs_in(all) }, held = Map<Channel, List<u8>>()
-  ordered = if style.as_sent { copy all } else { all.sorted_by(seen => seen.frame.stamp.order) }
+  ordered = if style.as_sent { copy all } else { all.sorted_by(seen => seen.stamp.order) }
   for seen in ordered {
-    screen.ms = seen.frame.stamp.ms
+    screen.ms = seen.stamp.ms
     edit line = held.get_or_insert(seen.channel, [])
-    match seen.frame.content {
-      :open(_, _) => {}
+    match seen.action {
+      :open(_) => {}
       :write(bytes) => for byte in bytes {
         if byte != '\n' {
           line.push(byte)

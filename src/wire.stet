@@ -1,7 +1,7 @@
 // A stream of frames as bytes: a header, each frame with its size and checksum, and an end mark.
 //
 // A checksum covers the earlier frames too, so a frame that's lost, repeated or moved is noticed
-// like one that's changed. Otherwise, losing a close and an open would join two jobs' output.
+// like one that's changed.
 part proofs/wire
 
 import crc
@@ -9,7 +9,8 @@ import ./counts
 import ./damage { Damage }
 import ./frames { Frame, frame_bytes }
 
-const header = "JMX1"
+const header = "JMX2"
+const old_header = "JMX1"
 const size_bytes = 2
 const checksum_bytes = 4
 
@@ -196,6 +197,7 @@ fn Reader.read_header(edit self) -> Bool {
   claim if fails { @is_at_damage() } else if result { @stage is :frames } else { @is_waiting() }
 
   input = @buffer[@at..]
+  if input.starts_with(old_header) { fail Damage.old_format }
   if not header.bytes.starts_with(input.first_items(header.size)) { fail Damage.not_a_stream }
   if input.size < header.size { return false }
   @stage = :frames

@@ -1,15 +1,12 @@
-import ./events { Channel, Stamp, max_payload_bytes }
+import ./events { Action, Channel, Event, Stamp, max_payload_bytes }
 
-fn frame(order: Size, take content: frames.Content) -> Frame {
-  Frame { number: 0, stamp: Stamp { order, ms: 0 }, content }
+fn frame(order: Size, take action: Action) -> Frame {
+  channel = Channel { job: 1, role: :out }
+  Frame { number: 0, event: Event { stamp: Stamp { order, ms: 0 }, channel, action } }
 }
 
 fn sample() -> List<Frame> {
-  [
-    frame(0, :open(Channel { job: 1, role: :out }, "cc")),
-    frame(1, :write("hi\n".bytes)),
-    frame(2, :close),
-  ]
+  [frame(0, :open("cc")), frame(1, :write("hi\n".bytes)), frame(2, :close)]
 }
 
 // The header, each frame and the end mark, as separate lists.
@@ -45,7 +42,7 @@ fn read_all(stream: [u8], chunk_size: Size = 1000) -> (List<Frame>, Damage?) {
 }
 
 test "an empty stream, with its checksum from another implementation" {
-  expect joined(parts([])) == ['J', 'M', 'X', '1', 0, 0, 0x41, 0xd9, 0x12, 0xff]
+  expect joined(parts([])) == ['J', 'M', 'X', '2', 0, 0, 0x41, 0xd9, 0x12, 0xff]
 }
 
 test "frames read back, however the bytes arrive" (sent: List<Frame>, chunk_size: u8) {
@@ -54,10 +51,12 @@ test "frames read back, however the bytes arrive" (sent: List<Frame>, chunk_size
 
 test "the largest frames fit" {
   most = Size.largest()
+  stamp = Stamp { order: most, ms: most }
+  channel = Channel { job: most, role: :exit }
   sent = [
-    frames.Content.open(Channel { job: most, role: :out }, "n".repeat(max_payload_bytes)),
+    Action.open("n".repeat(max_payload_bytes)),
     :write(List.filled(max_payload_bytes, u8(7))),
-  ].map(content => Frame { number: most, stamp: Stamp { order: most, ms: most }, content })
+  ].map(action => Frame { number: most, event: Event { stamp, channel, action } })
 
   expect read_all(joined(parts(sent))) == (sent, none)
 }
@@ -83,7 +82,8 @@ test "reading stops at a frame that's lost or repeated" {
 }
 
 test "other files, and a second stream, are refused" {
-  expect read_all("JMX2") == ([], :not_a_stream)
+  expect read_all("JMX1", each(1, 4)) == ([], :old_format)
+  expect read_all("JMX3") == ([], :not_a_stream)
   expect read_all("x") == ([], :not_a_stream)
   expect read_all(joined(parts(sample()) + parts([]))) == (sample(), :after_end)
 }
@@ -91,6 +91,6 @@ test "other files, and a second stream, are refused" {
 test "a frame that makes no sense is refused, though its checksum is right" {
   var out = List<u8>()
   var writer = Writer.start(edit out)
-  writer.put_body(edit out, [0, 0, 0, '?'])
+  writer.put_body(edit out, [0, 0, 0, 0, '?'])
   expect read_all(out) == ([], :bad_frame)
 }

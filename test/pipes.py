@@ -17,12 +17,13 @@ def varint(n):
     return bytes([n]) if n < 128 else bytes([n & 127 | 128]) + varint(n >> 7)
 
 
-def body(number, order, ms, content):
-    return varint(number) + varint(order) + varint(ms) + content
+def body(number, order, ms, job, role, content):
+    channel = 3 * job + ["out", "err", "exit"].index(role)
+    return varint(number) + varint(order) + varint(ms) + varint(channel) + content
 
 
 def framed(bodies):
-    parts, checksum = [b"JMX1"], 0
+    parts, checksum = [b"JMX2"], 0
     for each in bodies:
         sized = len(each).to_bytes(2, "big") + each
         checksum = zlib.crc32(sized, checksum)
@@ -42,11 +43,12 @@ SAMPLES = [
 ]
 SAMPLE_LINES = "".join(json.dumps(sample) + "\n" for sample in SAMPLES)
 FRAMES = [
-    (0, 0, b"Oo\x01a"), (1, 0, b"Oe\x01a"), (2, 0, b"Ox\x01a"), (0, 0, b"Whalf"),
-    (0, 0, b"C"), (1, 0, b"C"), (2, 0, b"X\x11"),
-    (2, 300, b"Oo\x02b"), (1, 300, b"Oe\x02b"), (0, 300, b"Ox\x02b"), (1, 300, b"Wline\nrest"),
+    (0, 0, 1, "out", b"Oa"), (1, 0, 1, "err", b"Oa"), (2, 0, 1, "exit", b"Oa"), (0, 0, 1, "out", b"Whalf"),
+    (0, 0, 1, "out", b"C"), (1, 0, 1, "err", b"C"), (2, 0, 1, "exit", b"X\x11"),
+    (2, 300, 2, "out", b"Ob"), (1, 300, 2, "err", b"Ob"), (0, 300, 2, "exit", b"Ob"),
+    (1, 300, 2, "err", b"Wline\nrest"),
 ]
-BODIES = [body(number, order, ms, content) for order, (number, ms, content) in enumerate(FRAMES)]
+BODIES = [body(number, order, *rest) for order, (number, *rest) in enumerate(FRAMES)]
 PARTS = framed(BODIES + [END])
 
 
@@ -125,6 +127,14 @@ def a_lost_exit_frame_leaves_its_job_unfinished():
         assert (status.read(), out.read()) == ("unfinished\n", "half")
 
 
+def reading_stops_at_a_frame_whose_open_was_dropped_before_the_checksums():
+    kept = framed(BODIES[:4] + BODIES[10:] + [END])
+    shown = run("view", given=b"".join(kept))
+    assert (shown.returncode, shown.stdout) == (3, b"[1 a out, no newline] half\n[1 a unfinished] no exit frame\n")
+    offset = len(b"".join(kept[:5]))
+    assert shown.stderr.decode() == f"jobmux: at byte {offset}: a frame uses another channel's number\n"
+
+
 pack_writes_the_documented_bytes()
 pack_never_writes_to_its_samples_however_they_are_reached()
 pack_may_read_and_write_one_socket()
@@ -132,3 +142,4 @@ pack_does_not_overwrite_samples_that_a_script_has_begun_to_read()
 view_follows_a_pipe_that_stays_open()
 pack_holds_nothing_back_from_a_pipe_however_it_is_named()
 a_lost_exit_frame_leaves_its_job_unfinished()
+reading_stops_at_a_frame_whose_open_was_dropped_before_the_checksums()
