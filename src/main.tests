@@ -119,6 +119,18 @@ test "a runner that dies in the middle of a sample still has its last words show
   })
 }
 
+test "a hung build's last line is shown while it hangs" with scenarios {
+  with_tool(() => {
+    packing = start_command("pack")
+    packing.type_text(`{"at": 0, "job": "a", "out": "waiting for lock\n"}` + "\n")
+    wait(300ms)
+    expect run_command("view", input: packing.stdout_bytes()).stdout.lines()
+      == ["[1 a out] waiting for lock", "[1 a unfinished] no exit frame"]
+    packing.close_input()
+    expect packing.wait_for_exit(1s) == 0
+  })
+}
+
 test "view's help explains its options" with scenarios {
   with_tool(() => {
     expect run_command("view --help").stdout.contains("keep colors")
