@@ -417,24 +417,64 @@ test "whichever write fails, a job has an exit code only if it has all of its ou
 // Small enough that jobs queue up, and that lines and characters are split between frames.
 type Small = Int where 1 <= it <= 6
 
-test "any build's view and files match the model" (steps: List<Step>, rate: Small, turn: Small)
-    with scenarios {
+// Expects the view and the files to be just what the model makes of `steps`.
+fn expect_carries(stream: [u8], steps: [Step]) {
   expected = model.expected_for(steps)
   exit_code = if expected.runs.all(job => job.exit_code is not none) { 0 } else { 1 }
+  expect run_command("view", input: stream) == CommandResult { exit_code, stdout: expected.view }
+
+  as_sent = run_command("view --as-sent", input: stream)
+  expect as_sent.stdout.lines().sorted() == expected.view.lines().sorted()
+
+  expect run_command("unpack --into logs", input: stream).exit_code == exit_code
+  for job in expected.runs {
+    files = "logs/{job.id}-{job.name}"
+    expect read_file("{files}.out") == job.out and read_file("{files}.err") == job.err
+    expect read_file("{files}.exit")
+      == if job.exit_code is some(code) { "{code}\n" } else { "unfinished\n" }
+  }
+}
+
+test "any build's view and files match the model" (steps: List<Step>, rate: Small, turn: Small)
+    with scenarios {
   with_tool(() => {
-    stream = packed(model.samples_for(steps), "--rate {rate} --turn {turn}")
-    expect run_command("view", input: stream) == CommandResult { exit_code, stdout: expected.view }
+    expect_carries(packed(model.samples_for(steps), "--rate {rate} --turn {turn}"), steps)
+  })
+}
 
-    as_sent = run_command("view --as-sent", input: stream)
-    expect as_sent.stdout.lines().sorted() == expected.view.lines().sorted()
+// Blank lines and parts of a sample may keep coming during a pause.
+test "wherever the samples pause, all whole ones are shown, and nothing changes in the end" (
+  steps: List<Step>,
+  rate: Small,
+  turn: Small,
+  seed: u64,
+) with scenarios {
+  var rng = random.new(seed), given = List<u8>(), sample_ends = List<Size>()
+  for line in model.samples_for(steps).lines() {
+    given.extend("{line}\n")
+    sample_ends.push(given.size)
+    given.extend("\n".repeat(rng.below(8)))
+  }
 
-    expect run_command("unpack --into logs", input: stream).exit_code == exit_code
-    for job in expected.runs {
-      files = "logs/{job.id}-{job.name}"
-      expect read_file("{files}.out") == job.out and read_file("{files}.err") == job.err
-      expect read_file("{files}.exit")
-        == if job.exit_code is some(code) { "{code}\n" } else { "unfinished\n" }
+  with_tool(() => {
+    packing = start_command("pack --rate {rate} --turn {turn}")
+    var typed = 0, whole = 0, quiet = 0ms
+    while typed < given.size {
+      end = min(typed + 1 + rng.below(if rng.chance(0.5) { 2 } else { 150 }), given.size)
+      packing.type_bytes(given[typed..end])
+      typed = end
+      earlier = replace(edit whole, sample_ends.count(at => at <= end))
+      gap = [1ms, 100ms, 300ms][rng.below(3)]
+      wait(gap)
+      quiet = if whole > earlier { gap } else { quiet + gap }
+      if quiet < 300ms { continue }
+      expect run_command("view", input: packing.stdout_bytes()).stdout
+        == model.expected_for(steps[..whole]).view
     }
+
+    packing.close_input()
+    expect packing.wait_for_exit(1s) == 0
+    expect_carries(packing.stdout_bytes(), steps)
   })
 }
 
