@@ -2,9 +2,6 @@
 
 ## Open questions about the spec
 TICKET.md answers these, and each goes when it's fixed.
-- **Should `pack` go by the clock when its input is quiet?** It sends a sample only once a later one
-  arrives or the input ends, since others may share its time. So the last line before a build hangs
-  isn't shown while it hangs. With a timer it would be, but the same samples could pack differently.
 - **Should Ctrl-C finish the view?** A signal ends `view` at once, without the lines that it holds
   or the unfinished jobs. It also leaves a hidden `.saving~` file beside `pack -o`'s.
 
@@ -13,12 +10,13 @@ TICKET.md answers these, and each goes when it's fixed.
 2. A reused channel number never joins two jobs' output or their half-finished lines.
 3. A job whose exit frame is missing is always shown as unfinished.
 4. No job gets a second turn while another is still waiting for its first. That's counted from when
-   the wait began, and includes a turn that was under way.
+   the wait began, which is never before its sample arrived, and includes a turn that was under way.
 5. The combined view shows whole lines, each under its own job's label, in the order in which they
    were written.
 6. A stream that was cut short or damaged never passes for a whole one.
 7. Unpacking never overwrites a file of mine, and never writes outside the folder that I named.
 8. Whichever frames a runner drops, no job is shown or saved with another's output or exit code.
+9. A pause never changes, repeats or loses a byte of any channel.
 
 ## Other rules that a user would notice
 - The samples and the stream are this program's own formats. It reads no existing runner's.
@@ -37,6 +35,8 @@ TICKET.md answers these, and each goes when it's fixed.
   to a named pipe, has all of the samples before that, and no end mark.
 - `pack` won't print a stream to a terminal, unless `-o` names it. It won't save or print one into
   the file that it's reading, though it can't tell where piped samples came from.
+- Blank lines and parts of a sample don't put off a pause. After one, the pipe counts as free.
+- `-o /dev/stdout` counts as printing. A stream that `-o` saves is the same however its samples pause.
 - Only output counts toward the rate and a turn. Frame headers, opens, closes and exits are free.
 - A backlog is held in memory by `pack`, and whatever overtook it by `view`. So is a half line.
 - Another runner may open a number that it never closed, which takes it from its last owner, and may

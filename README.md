@@ -27,7 +27,10 @@ Each reads standard input if it's given no file, or `-`.
 
 - **`pack [SAMPLES] [-o STREAM] [--rate BYTES] [--turn BYTES]`** plays the samples against a pipe
   that carries `--rate` bytes of output a millisecond (1000), without really waiting. Jobs with
-  output still to send take turns of up to `--turn` bytes (1024).
+  output still to send take turns of up to `--turn` bytes (1024). If the samples are piped in and the
+  stream is printed or piped, then after a quarter of a second without a whole sample, it sends all
+  that's waiting, so a hung build's last line shows. That may change the frames' order, but not the
+  files, or the view without `--as-sent`. Samples in a file always pack to the same bytes.
 - **`unpack [STREAM] --into FOLDER`** writes `ID-NAME.out`, `.err` and `.exit` for each job, into a
   new or empty folder. The `.exit` file holds the exit code, or the word `unfinished`.
 - **`view [STREAM] [--times] [--raw] [--as-sent]`** prints labeled lines in the order in which they
@@ -132,6 +135,7 @@ giving it its options, and passing its exit code on from `main` are only tested.
 models, through `unpack` and every style of `view`. Those streams take numbers over, write after an
 exit, leave channels unopened, and split CR LF and characters between frames, and they're tried with
 each kind of damage. Other tests cover the options, failing reads and writes, two runs at once, and
-a file that appears in the folder midway. Scripts check the format against a second implementation,
+a file that appears in the folder midway. When `pack` takes its samples to have paused is only
+tested, with pauses at any byte and over real pipes. Scripts check the format against a second implementation,
 change files under a running `unpack`, try to make `pack` write over its samples, and run 30 MB of
 binary output and 2,000 jobs at once through the built program.

@@ -3,6 +3,7 @@ import cli
 import file_changes
 import io
 import system
+import tasks
 import ./counts
 import ./damage { Damage }
 import ./events { Event }
@@ -41,6 +42,9 @@ PackOptions is cli.Cli {
 const exit_unfinished: u8 = 1
 const exit_trouble: u8 = 2
 const exit_damaged: u8 = 3
+
+// After this long without a whole sample, a live build's waiting output is sent.
+const pause = 250ms
 
 data Refusal { message: Text }
 
@@ -81,12 +85,18 @@ fn pack(source: Path?, options: PackOptions) -> u8 {
   }
 
   var input = io.reader_or_stdin(source)
+
+  // A Reader has no size for a file that a script has begun to read, or opened with `<>`.
+  is_piped = input.size() is none and io.stat(source else "/dev/stdin")?.kind != :file
   if target is some(path) and io.stat(path)?.kind == :pipe {
     // Someone may be following the build, and `save_or_print` would hold back up to 64 KB.
     pipe = file_changes.create(path)
-    write_stream(edit input, options, bytes => if not bytes.is_empty() { pipe.add(bytes) })
+    write_stream(edit input, options, is_piped, bytes => {
+      if not bytes.is_empty() { pipe.add(bytes) }
+    })
   } else {
-    io.save_or_print(target, write => write_stream(edit input, options, write))
+    is_live = is_piped and is_printed(target)
+    io.save_or_print(target, write => write_stream(edit input, options, is_live, write))
   }
 
   0
@@ -97,10 +107,21 @@ fn is_one_file(from: Path, to: Path) -> Bool {
   io.stat(from)?.kind == :file and io.is_same_file(from, to)
 }
 
-fn write_stream(edit input: io.Reader, options: PackOptions, write: fn([u8]) fails io.Error) {
+fn is_printed(target: Path?) -> Bool {
+  path = target else return true
+  io.is_same_file(path, "/dev/stdout")
+}
+
+// Only a live run goes by the clock. Any other always makes the same bytes of the same samples.
+fn write_stream(
+  edit input: io.Reader,
+  options: PackOptions,
+  is_live: Bool,
+  write: fn([u8]) fails io.Error,
+) {
   var stream = List<u8>()
   var packing = Packer.start(options.rate, options.turn, edit stream)
-  add_samples(edit input, edit packing, edit stream, write) catch trouble {
+  add_samples(edit input, edit packing, edit stream, is_live, write) catch trouble {
     // If the runner has died, what's still waiting is likely to say why.
     packing.send_rest(edit stream)
     write(stream)
@@ -116,21 +137,47 @@ fn add_samples(
   edit input: io.Reader,
   edit packing: Packer,
   edit stream: List<u8>,
+  is_live: Bool,
   write: fn([u8]) fails io.Error,
 ) {
   proved require packing.is_running()
   claim packing.is_running()
 
   var line_number: Size = 0
-  while input.read_line() is some(line) {
-    line_number = counts.plus(line_number, 1)
-    if line.trim().is_empty() { continue }
+  loop {
+    next = if is_live and not holds_sample(input) {
+      tasks.limit_waits(pause, () => next_sample(edit input, edit line_number)) catch error {
+        // These mean that the time ran out, during a read or between two.
+        if error.reason is not :busy | :canceled { fail error }
+        packing.send_rest(edit stream)
+        write(replace(edit stream, []))
+        next_sample(edit input, edit line_number)
+      }
+    } else {
+      next_sample(edit input, edit line_number)
+    }
+
+    line = next else return
     packing.add(samples.parse(line), edit stream) catch InvalidSample { reason } {
       fail Refusal { message: "line {line_number}: {reason}" }
     }
 
     write(replace(edit stream, []))
   }
+}
+
+// The next sample has been read already, so there's no need to pay for a timer.
+fn holds_sample(input: io.Reader) -> Bool { input.buffered().trim_start().has('\n') }
+
+// Returns the next line that isn't blank. If it fails, a line that has partly arrived is still
+// unread.
+fn next_sample(edit input: io.Reader, edit line_number: Size) -> List<u8>? {
+  while input.read_line() is some(line) {
+    line_number = counts.plus(line_number, 1)
+    if not line.trim().is_empty() { return line }
+  }
+
+  none
 }
 
 fn unpack(source: Path?, folder: Path) -> u8 {

@@ -131,6 +131,33 @@ test "a hung build's last line is shown while it hangs" with scenarios {
   })
 }
 
+test "short gaps don't change a printed stream, and no gap changes a saved one" with scenarios {
+  is_saved = each(true, false)
+  with_tool(() => {
+    packing = start_command("pack --rate 1 --turn 1 {if is_saved { "-o saved" } else { "" }}")
+    for line in build.lines() {
+      wait(if is_saved { 1s } else { 200ms })
+      packing.type_text("{line}\n")
+    }
+
+    packing.close_input()
+    expect packing.wait_for_exit(1s) == 0
+    expect packed(build, "--rate 1 --turn 1")
+      == (read_file_bytes("saved") else packing.stdout_bytes())
+  })
+}
+
+test "a bad sample after a pause is blamed on its own line" with scenarios {
+  with_tool(() => {
+    packing = start_command("pack")
+    packing.type_text(`{"at": 5, "job": "a"}` + "\n\n" + `{"at": 4, "jo`)
+    wait(1s)
+    packing.type_text(`b": "a"}` + "\n")
+    expect packing.wait_for_exit(1s) == 2
+    expect packing.stderr() == "jobmux: line 3: the time goes back from 5 to 4\n"
+  })
+}
+
 test "view's help explains its options" with scenarios {
   with_tool(() => {
     expect run_command("view --help").stdout.contains("keep colors")

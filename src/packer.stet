@@ -97,7 +97,8 @@ pub fn Packer.add(edit self, sample: Sample, edit out: List<u8>) {
   }
 }
 
-// Sends all that's still waiting, but no end mark.
+// Sends all that's still waiting, but no end mark. That leaves the pipe free, so a later sample
+// doesn't wait for the time that this would have taken.
 pub fn Packer.send_rest(edit self, edit out: List<u8>) {
   proved require @is_running()
   claim @is_running() and grows_alike(old out, out, (old self).written(), @written())
@@ -105,6 +106,7 @@ pub fn Packer.send_rest(edit self, edit out: List<u8>) {
   claim every job: JobId { @turns.unsent(job).size == 0 }
 
   while @send_turn(edit out) {}
+  @free_at = 0
 }
 
 // Sends the rest, and the end mark. A job that's still running gets no exit frame.

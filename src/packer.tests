@@ -8,7 +8,10 @@ fn sent(rate: Rate, given: [Sample]) -> Text {
   var packer = Packer.start(rate, 2, edit stream)
   for sample in given { packer.add(sample, edit stream) }
   packer.finish(edit stream)
+  pieces_in(stream)
+}
 
+fn pieces_in(stream: [u8]) -> Text {
   var reader = wire.Reader.new(), pieces = List<Text>()
   reader.add(stream)
   while reader.next() is some(frame) {
@@ -38,6 +41,19 @@ test "a job that writes during another's turn goes next" {
 test "an idle pipe doesn't save up its time" {
   given = [wrote(1000, "a", "a1a2a3a4"), wrote(1001, "b", "b1")]
   expect sent(1, given) == "a1 b1 a2 a3 a4"
+}
+
+test "once the rest has been sent, later samples find the pipe free" {
+  var stream = List<u8>()
+  var packer = Packer.start(1, 2, edit stream)
+  packer.add(wrote(0, "a", "a1a2a3"), edit stream)
+  packer.add(wrote(0, "b", "b1"), edit stream)
+  packer.send_rest(edit stream)
+
+  packer.add(wrote(1, "a", "a4a5a6"), edit stream)
+  packer.add(wrote(4, "b", "b2"), edit stream)
+  packer.finish(edit stream)
+  expect pieces_in(stream) == "a1 b1 a2 a3 a4 a5 b2 a6"
 }
 
 test "the latest time and the highest rate don't overflow" {
