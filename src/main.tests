@@ -313,6 +313,38 @@ test "view prints a line as soon as it arrives, and reports a runner that dies" 
   })
 }
 
+const hung = `{"at": 0, "job": "a", "out": "ok\ntest_net ... "}` + "\n"
+
+test "Ctrl-C finishes the view and the summary of a hung build" with scenarios {
+  (arguments, expected) = each(
+    ("view", "[1 a out] ok\n[1 a out, no newline] test_net ... \n[1 a unfinished] no exit frame\n"),
+    ("unpack --into logs", "1 a: unfinished\n"),
+  )
+
+  with_tool(() => {
+    stream = packed(hung)
+    reading = start_command(arguments)
+    reading.type_bytes(stream[..stream.size - other_runner.end_mark_bytes])
+    wait(1s)
+    reading.signal(:int)
+    expect reading.wait_for_exit(1s) == 130
+    expect reading.stdout() == expected
+  })
+}
+
+test "Ctrl-C leaves pack's file alone, and nothing beside it" with scenarios {
+  with_tool(() => {
+    write_file("saved", "old")
+    before = files_in("")
+    packing = start_command("pack -o saved")
+    packing.type_text(hung)
+    wait(1s)
+    packing.signal(:int)
+    expect packing.wait_for_exit(1s) == 130
+    expect files_in("") == before
+  })
+}
+
 test "no jobs make a whole stream, but no bytes don't" with scenarios {
   with_tool(() => {
     expect run_command("view", input: packed("")) == CommandResult {}
