@@ -2,6 +2,7 @@
 import codec
 import json
 import random { Rng }
+import unix { SignalKind }
 import ./by_hand { Sent, framed, frames_of, opens, stream_of, writes }
 import ./events { Channel }
 import ./model { Step }
@@ -705,6 +706,63 @@ test "each kind of damage is reported, and all that came before it is shown and 
       return expect_read_as(edit rng, broken.stream, seen_in(broken.trusted), 3, message)
     },
   )
+}
+
+const stops: List<SignalKind> = [:int, :term, :hup]
+
+// Signals a command that has had `input`. The same signal may end the input, by killing its writer.
+fn interrupted(edit rng: Rng, arguments: Str, input: [u8]) -> List<u8> {
+  command = start_command(arguments)
+  command.type_bytes(input)
+  wait(if rng.chance(0.5) { 100ms } else { 1s })
+
+  signal = stops[rng.below(stops.size)]
+  command.signal(signal)
+  if rng.chance(0.5) { command.close_input() }
+  expect command.wait_for_exit(1s) == Int(signal.exit_code())
+  command.stdout_bytes()
+}
+
+test "a signal at any byte finishes the view and the files with the whole frames so far" (seed: u64)
+    with scenarios {
+  var rng = random.new(seed)
+  sent = other_runner.whole(edit rng)
+  stream = framed(sent)
+  given = stream[..rng.below(stream.size + 1)]
+  count = List
+    .filled_by(sent.size, at => other_runner.end_of(sent[..=at]))
+    .count(end => end <= given.size)
+  trusted = seen_in(sent[..count])
+  style = Style { times: true, raw: false, as_sent: each(false, true) }
+  scenarios.run(main, autostart: false, () => {
+    flags = if style.as_sent { "--times --as-sent" } else { "--times" }
+    expect interrupted(edit rng, "view {flags}", given) == stream_model.shown(trusted, style)
+    expect interrupted(edit rng, "unpack --into logs", given) == stream_model.summary(trusted).bytes
+    expect files_in("logs") == stream_model.files(trusted)
+  })
+}
+
+test "a signal at any sample has pack print the whole ones with no end mark, or save nothing" (
+  steps: List<Step>,
+  turn: Small,
+  seed: u64,
+) with scenarios {
+  var rng = random.new(seed)
+  whole = model.samples_for(steps)
+  given = whole + each("", `{"at": 999999, "jo`)
+  options = "--rate 1 --turn {turn}"
+  with_tool(() => {
+    stream = packed(whole, options)
+    expect interrupted(edit rng, "pack {options}", given)
+      == stream[..stream.size - other_runner.end_mark_bytes]
+
+    write_file("old", "mine")
+    before = files_in("")
+    for file in ["old", "new"] {
+      expect interrupted(edit rng, "pack {options} -o {file}", given).is_empty()
+      expect files_in("") == before
+    }
+  })
 }
 
 test "the other runner's streams often have what pack's never do" {

@@ -84,7 +84,7 @@ pub data Broken { stream: List<u8>, trusted: List<Frame>, position: Size }
 
 pub const end_mark_bytes = 6
 
-fn end_of(sent: [Frame]) -> Size { framed(sent).size - end_mark_bytes }
+pub fn end_of(sent: [Frame]) -> Size { framed(sent).size - end_mark_bytes }
 
 // Returns none if this try found no way to do that damage.
 pub fn broken(edit rng: Rng, damage: Damage) -> Broken? {
