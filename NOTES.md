@@ -1,9 +1,7 @@
 # Notes
 
 ## Open questions about the spec
-TICKET.md answers these, and each goes when it's fixed.
-- **Should Ctrl-C finish the view?** A signal ends `view` at once, without the lines that it holds
-  or the unfinished jobs. It also leaves a hidden `.saving~` file beside `pack -o`'s.
+None.
 
 ## Rules that must always hold
 1. Each channel's bytes come back exactly and in order.
@@ -16,7 +14,8 @@ TICKET.md answers these, and each goes when it's fixed.
 6. A stream that was cut short or damaged never passes for a whole one.
 7. Unpacking never overwrites a file of mine, and never writes outside the folder that I named.
 8. Whichever frames a runner drops, no job is shown or saved with another's output or exit code.
-9. A pause never changes, repeats or loses a byte of any channel.
+9. A pause or a signal never changes or repeats a byte of any channel, and a pause loses none.
+10. A run that I interrupt never passes for a whole one.
 
 ## Other rules that a user would notice
 - The samples and the stream are this program's own formats. It reads no existing runner's.
@@ -60,3 +59,7 @@ TICKET.md answers these, and each goes when it's fixed.
 - If reading a stream fails partway, what came before is still shown or saved, and the code is 2.
 - A file that's still growing is read only to the size that it had, so a stream in one counts as cut
   short. To follow a running build, use a pipe.
+- A command that hasn't finished four seconds after a signal, or at a second Ctrl-C, ends there.
+  `pack -o` can then leave its hidden file, if it was still busy with millions of frames.
+- A signal that comes after `pack` has made the end mark leaves a whole stream, but still ends it.
+- A signal that was ignored when the command started, as under `nohup`, stays ignored.

@@ -45,6 +45,11 @@ Each reads standard input if it's given no file, or `-`.
 | 2 | A bad option or sample, or a file that can't be read or written. |
 | 3 | The stream is cut short or damaged. All that came before that point is still shown or saved. |
 
+At SIGINT, SIGTERM or SIGHUP, `view` and `unpack` finish as if the stream were cut after the last
+whole frame that they'd read. `pack` sends what's waiting with no end mark, or leaves the file that
+`-o` names alone. Each then ends by that signal. If its output is blocked, it ends anyway, within
+five seconds or at a second Ctrl-C.
+
 ## Samples
 
 A line of JSON each, such as `{"at": 5, "job": "lint", "err": "oops\n"}`. `at` is in milliseconds
@@ -108,6 +113,11 @@ NOTES.md lists the other kinds of damage. The old format, `JMX1`, is refused wit
   of the other faults that NOTES.md lists. It's 0 only if every job has an exit code too. Checksums
   are checked at run time, and catch accidents, not forgery. Which fault is reported, and at which
   byte, is only tested.
+- **Pauses and signals.** The round trip holds wherever `pack` sends what's waiting. It makes an end
+  mark only if it has read all of its samples and then found no signal. `view` and `unpack` finish
+  after a signal as after any other ending. Timing a pause, keeping a sample that had partly arrived,
+  noticing a signal, removing the hidden file and ending by the signal in time are only tested, as
+  is that pauses leave the view's and the summary's order alone.
 - **Turns.** A turn goes to the job at the front of the line. When it's over, that job waits behind
   all the others, so it never has two turns running while another waits. When the turns are taken,
   that each is as full as it can be, and that the stream has them in that order, is only tested.
@@ -134,8 +144,9 @@ giving it its options, and passing its exit code on from `main` are only tested.
 **Tested.** Generated builds, and generated streams from another runner, are compared with plain
 models, through `unpack` and every style of `view`. Those streams take numbers over, write after an
 exit, leave channels unopened, and split CR LF and characters between frames, and they're tried with
-each kind of damage. Other tests cover the options, failing reads and writes, two runs at once, and
-a file that appears in the folder midway. When `pack` takes its samples to have paused is only
-tested, with pauses at any byte and over real pipes. Scripts check the format against a second implementation,
-change files under a running `unpack`, try to make `pack` write over its samples, and run 30 MB of
-binary output and 2,000 jobs at once through the built program.
+each kind of damage, with frames dropped, and with a signal at any byte. Samples are tried with
+pauses at any byte, and with signals. Other tests cover the options, failing reads and writes, two
+runs at once, and a file that appears in the folder midway. Scripts check the format against a
+second implementation, change files under a running `unpack`, try to make `pack` write over its
+samples, pause real pipes, send real signals to commands that are waiting, working or blocked, and
+run 30 MB of binary output and 2,000 jobs at once through the built program.

@@ -2,6 +2,7 @@
 import cli
 import file_changes
 import io
+import sockets
 import system
 import tasks
 import ./counts
@@ -42,9 +43,13 @@ PackOptions is cli.Cli {
 const exit_unfinished: u8 = 1
 const exit_trouble: u8 = 2
 const exit_damaged: u8 = 3
+const exit_unread: u8 = 141  // As a shell reports SIGPIPE.
 
 // After this long without a whole sample, a live build's waiting output is sent.
 const pause = 250ms
+
+// After a signal, the program has this long to finish. It has to be gone within five seconds.
+const grace = 4s
 
 data Refusal { message: Text }
 
@@ -53,7 +58,21 @@ fn main() -> u8 {
   claim never panics except [counts.too_many]
 
   command = cli.read<Command>("jobmux") catch e { return cli.report(e) }
+  (exit_code, received) =
+    sockets.until_signal([:int, :term, :hup], grace, () => run_and_report(command))
+  if received is some(signal) {
+    Signals.exit_with_signal(signal)
+  } else if exit_code == exit_unread {
+    Signals.exit_with_signal(:pipe)
+  }
+
+  exit_code
+}
+
+fn run_and_report(command: Command) -> u8 {
   run(command) catch e {
+    // While signals are caught, `| head` doesn't end the program by itself.
+    if Stdout.flush() is :failed(:closed) { return exit_unread }
     match e {
       Refusal(refusal) => report(exit_trouble, refusal.message)
       io.Error(error) => report(exit_trouble, "{error}")
@@ -91,12 +110,12 @@ fn pack(source: Path?, options: PackOptions) -> u8 {
   if target is some(path) and io.stat(path)?.kind == :pipe {
     // Someone may be following the build, and `save_or_print` would hold back up to 64 KB.
     pipe = file_changes.create(path)
-    write_stream(edit input, options, is_piped, bytes => {
+    write_stream(edit input, options, is_piped, true, bytes => {
       if not bytes.is_empty() { pipe.add(bytes) }
     })
   } else {
-    is_live = is_piped and is_printed(target)
-    io.save_or_print(target, write => write_stream(edit input, options, is_live, write))
+    is_sent = is_printed(target)
+    io.save_or_print(target, write => write_stream(edit input, options, is_piped, is_sent, write))
   }
 
   0
@@ -112,22 +131,36 @@ fn is_printed(target: Path?) -> Bool {
   io.is_same_file(path, "/dev/stdout")
 }
 
-// Only a live run goes by the clock. Any other always makes the same bytes of the same samples.
+// `is_piped` is about the samples, and `is_sent` says that the stream is printed or goes to a pipe.
+// Unless both are so, the same samples always make the same bytes.
 fn write_stream(
   edit input: io.Reader,
   options: PackOptions,
-  is_live: Bool,
+  is_piped: Bool,
+  is_sent: Bool,
   write: fn([u8]) fails io.Error,
 ) {
+  // There's no end mark unless all of the samples were read, and no signal was noticed after that.
+  claim before is_signaled() { add_samples returned _ }
+  claim before Packer.finish(_, _) { is_signaled returned false }
+
   var stream = List<u8>()
   var packing = Packer.start(options.rate, options.turn, edit stream)
-  add_samples(edit input, edit packing, edit stream, is_live, write) catch trouble {
+  add_samples(edit input, edit packing, edit stream, is_piped and is_sent, write) catch trouble {
+    // A save is abandoned, and a long backlog could use up the time for removing its hidden file.
+    if not is_sent and tasks.is_canceled() { fail trouble }
+
     // If the runner has died, what's still waiting is likely to say why.
     packing.send_rest(edit stream)
     write(stream)
     fail trouble
   }
 
+  packing.send_rest(edit stream)
+  write(replace(edit stream, []))
+
+  // Ctrl-C kills the runner too, so the samples may have ended because of a signal.
+  if is_signaled() { fail stopped(input) }
   packing.finish(edit stream)
   write(stream)
 }
@@ -147,7 +180,8 @@ fn add_samples(
   loop {
     next = if is_live and not holds_sample(input) {
       tasks.limit_waits(pause, () => next_sample(edit input, edit line_number)) catch error {
-        // These mean that the time ran out, during a read or between two.
+        // These mean that the time ran out, during a read or between two. After a signal, the
+        // next read fails too.
         if error.reason is not :busy | :canceled { fail error }
         packing.send_rest(edit stream)
         write(replace(edit stream, []))
@@ -166,18 +200,27 @@ fn add_samples(
   }
 }
 
+// A signal is only noticed at a wait, and reading a file has none. This is cheap enough to ask at
+// each read, but may miss a signal of the last millisecond.
+fn should_stop() -> Bool { not tasks.yield_now() }
+
+// This also notices a signal that has only just come.
+fn is_signaled() -> Bool { tasks.sleep(1ms) is not :woke }
+
+fn stopped(input: io.Reader) -> io.Error { io.Error { path: input.name, reason: :canceled } }
+
 // The next sample has been read already, so there's no need to pay for a timer.
 fn holds_sample(input: io.Reader) -> Bool { input.buffered().trim_start().has('\n') }
 
 // Returns the next line that isn't blank. If it fails, a line that has partly arrived is still
 // unread.
 fn next_sample(edit input: io.Reader, edit line_number: Size) -> List<u8>? {
-  while input.read_line() is some(line) {
+  loop {
+    if not input.buffered().has('\n') and should_stop() { fail stopped(input) }
+    line = try input.read_line()
     line_number = counts.plus(line_number, 1)
     if not line.trim().is_empty() { return line }
   }
-
-  none
 }
 
 fn unpack(source: Path?, folder: Path) -> u8 {
@@ -196,7 +239,9 @@ fn unpack(source: Path?, folder: Path) -> u8 {
   loop {
     var received = List<Event>()
     progress = receive(edit input, edit receiving, edit received)
-    unpacking.write(received, receiving.roster)
+
+    // After a signal, these writes would otherwise be refused.
+    tasks.uncanceled(forever, () => unpacking.write(received, receiving.roster))
     ending = progress else continue
     io.with_stdout(print => print(view.summary(receiving.roster)))
     return conclude(ending, receiving)
@@ -247,7 +292,7 @@ fn print_view(
 }
 
 // How reading a stream ended. It's no failure, since what came before still has to be shown.
-type Ending = whole | damaged(Damage) | unreadable(io.Error)
+type Ending = whole | damaged(Damage) | unreadable(io.Error) | interrupted
 
 spec fn is_true_of(ending: Ending, receiving: Receiver) -> Bool {
   ending is not :whole or receiving.is_whole()
@@ -267,6 +312,11 @@ fn receive(edit input: io.Reader, edit receiving: Receiver, edit received: List<
     receiving.reader.given == (old receiving).reader.given + (bytes else [])
   }
 
+  // A stream isn't said to be interrupted unless it was.
+  claim if result is some(:interrupted) {
+    should_stop returned true or not io.Reader.next returned _
+  }
+
   // A stream isn't whole until the input has ended.
   claim if result is some(:whole) { io.Reader.next returned none }
 
@@ -277,14 +327,17 @@ fn receive(edit input: io.Reader, edit receiving: Receiver, edit received: List<
       or (io.Reader.next returned none and not receiving.is_whole())
   }
 
-  next = input.next() catch error { return :unreadable(error) }
+  next = input.next() catch error {
+    return if error.reason is :canceled { :interrupted } else { :unreadable(error) }
+  }
+
   chunk = next else {
     receiving.finish() catch found { return :damaged(found) }
     return :whole
   }
 
   receiving.feed(chunk, edit received) catch found { return :damaged(found) }
-  none
+  if should_stop() { :interrupted } else { none }
 }
 
 // Reports what went wrong with the stream, if anything, and returns the exit code.
@@ -301,5 +354,7 @@ fn conclude(ending: Ending, receiving: Receiver) -> u8 {
     :whole => if receiving.roster.unfinished().is_empty() { 0 } else { exit_unfinished }
     :damaged(found) => report(exit_damaged, "at byte {receiving.position()}: {found.message}")
     :unreadable(error) => report(exit_trouble, "{error}")
+    :interrupted =>
+      report(exit_damaged, "at byte {receiving.position()}: {Damage.cut_short.message}")
   }
 }
