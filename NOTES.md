@@ -61,5 +61,6 @@ None.
   short. To follow a running build, use a pipe.
 - A command that hasn't finished four seconds after a signal, or at a second Ctrl-C, ends there.
   `pack -o` can then leave its hidden file, if it was still busy with millions of frames.
-- A signal that comes after `pack` has made the end mark leaves a whole stream, but still ends it.
+- A signal that comes after `pack` has made the end mark may leave a whole stream, even in `-o`'s
+  file. `pack` still ends by the signal.
 - A signal that was ignored when the command started, as under `nohup`, stays ignored.

@@ -43,7 +43,7 @@ Each reads standard input if it's given no file, or `-`.
 | 0 | Done. For `unpack` and `view`, the stream is whole and every job has an exit code, whatever it is. |
 | 1 | The stream is whole, but a job is unfinished. |
 | 2 | A bad option or sample, or a file that can't be read or written. |
-| 3 | The stream is cut short or damaged. All that came before that point is still shown or saved. |
+| 3 | The stream is cut short, damaged or in the old format. All that came before that point is still shown or saved. |
 
 At SIGINT, SIGTERM or SIGHUP, `view` and `unpack` finish as if the stream were cut after the last
 whole frame that they'd read. `pack` sends what's waiting with no end mark, or leaves the file that
@@ -114,10 +114,11 @@ NOTES.md lists the other kinds of damage. The old format, `JMX1`, is refused wit
   are checked at run time, and catch accidents, not forgery. Which fault is reported, and at which
   byte, is only tested.
 - **Pauses and signals.** The round trip holds wherever `pack` sends what's waiting. It makes an end
-  mark only if it has read all of its samples and then found no signal. `view` and `unpack` finish
-  after a signal as after any other ending. Timing a pause, keeping a sample that had partly arrived,
-  noticing a signal, removing the hidden file and ending by the signal in time are only tested, as
-  is that pauses leave the view's and the summary's order alone.
+  mark only if reading its samples didn't fail, and it then looked for a signal and found none. Once
+  `view` or `unpack` has noticed a signal, it finishes as after any other ending. Timing a pause,
+  keeping a sample that had partly arrived, noticing a signal, removing the hidden file and ending
+  by the signal in time are only tested, as is that pauses leave the order of the unfinished jobs,
+  their half lines and the summary alone.
 - **Turns.** A turn goes to the job at the front of the line. When it's over, that job waits behind
   all the others, so it never has two turns running while another waits. When the turns are taken,
   that each is as full as it can be, and that the stream has them in that order, is only tested.
