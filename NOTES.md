@@ -1,7 +1,10 @@
 # Notes
 
 ## Open questions about the spec
-None.
+- Should an indented `#` begin a comment in `run`'s list? Today only one in the first column does,
+  as the ticket says. So `  # old: make` runs `make`, as a job named `# old`.
+- Should time spent waiting for a slow reader count toward `--timeout`? Today it does, so a reader
+  that pauses can make a job with a lot of output time out.
 
 ## Rules that must always hold
 1. Each channel's bytes come back exactly and in order.
@@ -16,6 +19,10 @@ None.
 8. Whichever frames a runner drops, no job is shown or saved with another's output or exit code.
 9. A pause or a signal never changes or repeats a byte of any channel, and a pause loses none.
 10. A run that I interrupt never passes for a whole one.
+11. However `run` ends, short of SIGKILL, nothing is left running in any job's process group.
+12. A job that `run` started has an exit frame only if it ended by itself, and only after all of its
+    output.
+13. `run` exits with 0 only if every listed command succeeded.
 
 ## Other rules that a user would notice
 - The samples and the stream are this program's own formats. It reads no existing runner's.
@@ -64,3 +71,14 @@ None.
 - A signal that comes after `pack` has made the end mark may leave a whole stream, even in `-o`'s
   file. `pack` still ends by the signal.
 - A signal that was ignored when the command started, as under `nohup`, stays ignored.
+- `run` refuses a name that isn't UTF-8 or is over 65,000 bytes, and a command with a NUL in it. A
+  list with no jobs makes a whole stream, and the code is 0.
+- If the system is out of processes or descriptors, the next job waits while others are running.
+  Any other try that can't start is an unfinished job, and `run` says why on its own standard error.
+- A job that had ended by its timeout or a signal keeps its exit code, even if a slow reader had kept
+  `run` from noticing. While many jobs' output is waiting for the reader, new ones may wait to start.
+- A stopped job ends before its second is up if its output has closed and its group is empty. A
+  process that has left the group is never signaled, and loses its output when the job ends.
+- `run` only finds that its reader has gone when it next has something to write.
+- After a signal, output that `run`'s reader hasn't taken in four seconds is lost. A signal that
+  comes while the list is being read leaves `-o`'s file alone.
