@@ -52,7 +52,7 @@ pub fn Packer.start(rate: Rate, turn_bytes: TurnBytes, edit out: List<u8>) -> Pa
 }
 
 pub fn Packer.add(edit self, sample: Sample, edit out: List<u8>) {
-  spec owner = (old @recorder).job_named(sample.job)
+  spec owner = (old @recorder).job_for(sample.key())
 
   proved require @is_running()
   claim @is_running() and grows_alike(old out, out, (old self).written(), @written())

@@ -3,11 +3,11 @@ import ./counts
 import ./events { Action, Channel, Event, JobId, JobName }
 import ./history { is_exit_of, is_open, output_of }
 import ./journal { Journal }
-import ./samples { InvalidSample, Sample }
+import ./samples { InvalidSample, JobKey, Sample }
 import ./turns { TurnBytes }
 
 pub type Recorder {
-  running: Map<Text, JobId> = Map(),
+  running: Map<JobKey, JobId> = Map(),
   next_job: JobId = 1,
   pub readonly journal: Journal = Journal.new(),
 }
@@ -31,8 +31,8 @@ pub fn Recorder.new() -> Recorder {
   Recorder {}
 }
 
-// The job that a sample with this name would belong to.
-pub spec fn Recorder.job_named(self, name: Str) -> JobId { @running.get(name) else @next_job }
+// The job that a sample with this key would belong to.
+pub spec fn Recorder.job_for(self, key: JobKey) -> JobId { @running.get(key) else @next_job }
 
 // What `sample` writes on `channel`, if it's a sample of `job`.
 pub spec fn sample_output(sample: Sample, job: JobId, channel: Channel) -> [u8] {
@@ -40,9 +40,9 @@ pub spec fn sample_output(sample: Sample, job: JobId, channel: Channel) -> [u8] 
   if channel == (Channel { job, role }) { output } else { [] }
 }
 
-// A name that isn't running starts a new job, so a retry is kept apart from the first attempt.
+// A key that isn't running starts a new job, so a retry is kept apart from the first attempt.
 pub fn Recorder.record(edit self, sample: Sample, piece_bytes: TurnBytes) -> List<Event> {
-  spec owner = (old self).job_named(sample.job)
+  spec owner = (old self).job_for(sample.key())
 
   claim fails == (sample.ms < old @journal.next_stamp.ms)
   claim if fails { identical(self, old self) }
@@ -77,14 +77,14 @@ pub fn Recorder.record(edit self, sample: Sample, piece_bytes: TurnBytes) -> Lis
     result.last() is some(last) and is_exit_of(last, owner, code)
   }
 
-  // The name keeps its job until that ends, and other names keep theirs.
+  // The key keeps its job until that ends, and other keys keep theirs.
   claim if succeeds {
-    @running.get(sample.job)
+    @running.get(sample.key())
       == if sample.activity is :exited(_) | :lost { none } else { some(owner) }
   }
 
-  claim every other: Text {
-    other == sample.job or @running.get(other) == (old @running).get(other)
+  claim every other: JobKey {
+    other == sample.key() or @running.get(other) == (old @running).get(other)
   }
 
   if sample.ms < @journal.next_stamp.ms {
@@ -94,9 +94,10 @@ pub fn Recorder.record(edit self, sample: Sample, piece_bytes: TurnBytes) -> Lis
   @journal.set_time(sample.ms)
 
   var recorded = List<Event>()
-  job = copy (@running.get(sample.job) else @next_job)
+  key = sample.key()
+  job = copy (@running.get(key) else @next_job)
   if job == @next_job {
-    @running[sample.job] = job
+    @running[key] = job
     @next_job = counts.plus(@next_job, 1)
     recorded = start(edit @journal, job, sample.job)
   }
@@ -109,7 +110,7 @@ pub fn Recorder.record(edit self, sample: Sample, piece_bytes: TurnBytes) -> Lis
     :lost => recorded.append(end(edit @journal, job, :close))
   }
 
-  if sample.activity is :exited(_) | :lost { @running.swap_remove(sample.job) }
+  if sample.activity is :exited(_) | :lost { @running.swap_remove(key) }
   recorded
 }
 

@@ -1,6 +1,11 @@
 // Records a sample in pieces of two bytes, and describes each event in a few words.
-fn Recorder.describe(edit self, ms: Size, take activity: samples.Activity) -> Text {
-  @record(Sample { ms, job: "cc", activity }, 2)
+fn Recorder.describe(
+  edit self,
+  ms: Size,
+  take activity: samples.Activity,
+  instance: Size = 0,
+) -> Text {
+  @record(Sample { ms, job: "cc", instance, activity }, 2)
     .map(event => {
       what = match event.action {
         :open(name) => "open {name}"
@@ -28,6 +33,15 @@ test "a lost job has no exit code, and its name then starts a new job" {
   _ = recorder.describe(0, :started)
   expect recorder.describe(1, :lost) == "3: 1 out close, 4: 1 err close, 5: 1 exit close"
   expect recorder.describe(1, :started) == "6: 2 out open cc, 7: 2 err open cc, 8: 2 exit open cc"
+}
+
+test "two jobs can run at once under one name" {
+  var recorder = Recorder.new()
+  _ = recorder.describe(0, :started, instance: 7)
+  _ = recorder.describe(0, :started, instance: 3)
+  expect recorder.describe(1, :wrote(:out, "a".bytes), instance: 7) == "6: 1 out a"
+  _ = recorder.describe(1, :exited(0), instance: 7)
+  expect recorder.describe(1, :wrote(:out, "b".bytes), instance: 3) == "10: 2 out b"
 }
 
 test "time can't go back" {

@@ -8,7 +8,17 @@ pub type Activity =
   | exited(Int)
   | lost  // The job is gone, and nobody knows its exit code.
 
-pub data Sample { ms: Size, job: JobName, activity: Activity }
+pub data Sample {
+  ms: Size,
+  job: JobName,
+  instance: Size = 0,  // Tells apart jobs that run at once under one name.
+  activity: Activity,
+}
+
+// Says which of the running jobs a sample is from.
+pub data JobKey { name: Text, instance: Size }
+
+pub fn Sample.key(self) -> JobKey { JobKey { name: @job, instance: @instance } }
 
 pub data InvalidSample { reason: Text }
 
