@@ -44,11 +44,28 @@ pub spec fn Packer.is_finished(self) -> Bool {
     and every job: JobId { @turns.unsent(job).size == 0 }
 }
 
-// This, `add`, `send_rest` and `finish` each append the stream's next bytes to `out`.
+// This, and each method that takes an `out`, appends the stream's next bytes to it.
 pub fn Packer.start(rate: Rate, turn_bytes: TurnBytes, edit out: List<u8>) -> Packer {
   claim result.is_running() and result.recorded().size == 0 and out == old out + result.written()
 
   Packer { rate, turn_bytes, writer: wire.Writer.start(edit out) }
+}
+
+// The sample's bytes go on the end of its own job's channel, and no other channel changes.
+spec fn adds_output(before: [Event], after: [Event], sample: Sample, owner: JobId) -> Bool {
+  every channel: Channel {
+    output_of(after, channel) == output_of(before, channel) + sample_output(sample, owner, channel)
+  }
+}
+
+// An exit sample gives its own job that code, and nothing else gives one.
+spec fn adds_exit(before: [Event], after: [Event], sample: Sample, owner: JobId) -> Bool {
+  every job: JobId {
+    every code: Int {
+      has_exit(after, job, code)
+        == (has_exit(before, job, code) or (job == owner and sample.activity == :exited(code)))
+    }
+  }
 }
 
 pub fn Packer.add(edit self, sample: Sample, edit out: List<u8>) {
@@ -57,33 +74,36 @@ pub fn Packer.add(edit self, sample: Sample, edit out: List<u8>) {
   proved require @is_running()
   claim @is_running() and grows_alike(old out, out, (old self).written(), @written())
   claim fails == (sample.ms < old @recorder.journal.next_stamp.ms)
-
-  // The sample's bytes go on the end of its own job's channel, and no other channel changes.
   claim if succeeds {
-    every channel: Channel {
-      output_of(@recorded(), channel)
-        == output_of((old self).recorded(), channel) + sample_output(sample, owner, channel)
-    }
+    adds_output((old self).recorded(), @recorded(), sample, owner)
   }
 
-  // An exit sample gives its own job that code, and nothing else gives one.
-  claim if succeeds {
-    every job: JobId {
-      every code: Int {
-        has_exit(@recorded(), job, code)
-          == (has_exit((old self).recorded(), job, code)
-            or (job == owner and sample.activity == :exited(code)))
-      }
-    }
-  }
+  claim if succeeds { adds_exit((old self).recorded(), @recorded(), sample, owner) }
 
   now = i128(sample.ms) * i128(@rate)
   while @free_at < now {
     invariant @is_running() and grows_alike(old out, out, (old self).written(), @written())
     invariant identical(@recorder, old @recorder)
 
-    if not @send_turn(edit out) { @free_at = now }
+    if @send_turn(edit out) is none { @free_at = now }
   }
+
+  @queue(sample)
+}
+
+// Has the sample wait for its job's turn, and sends nothing. With `send_turn`, it lets a real pipe
+// set the pace in place of the rate.
+pub fn Packer.queue(edit self, sample: Sample) {
+  spec owner = (old @recorder).job_for(sample.key())
+
+  proved require @is_running()
+  claim @is_running() and @written() == (old self).written()
+  claim fails == (sample.ms < old @recorder.journal.next_stamp.ms)
+  claim if succeeds {
+    adds_output((old self).recorded(), @recorded(), sample, owner)
+  }
+
+  claim if succeeds { adds_exit((old self).recorded(), @recorded(), sample, owner) }
 
   spec earlier = @recorded()
   added = @recorder.record(sample, @turn_bytes)
@@ -105,7 +125,7 @@ pub fn Packer.send_rest(edit self, edit out: List<u8>) {
   claim @recorded() == (old self).recorded()
   claim every job: JobId { @turns.unsent(job).size == 0 }
 
-  while @send_turn(edit out) {}
+  while @send_turn(edit out) is not none {}
   @free_at = 0
 }
 
@@ -119,15 +139,17 @@ pub fn Packer.finish(edit self, edit out: List<u8>) {
   @writer.finish(edit out)
 }
 
-// Returns false if no job is busy.
-fn Packer.send_turn(edit self, edit out: List<u8>) -> Bool {
+pub fn Packer.is_busy(self, job: JobId) -> Bool { @turns.is_busy(job) }
+
+// Returns whose turn it was, or none if no job is busy.
+pub fn Packer.send_turn(edit self, edit out: List<u8>) -> JobId? {
   proved require @is_running()
   claim never panics except [counts.too_many]
   claim @is_running() and grows_alike(old out, out, (old self).written(), @written())
   claim identical(@recorder, old @recorder)
-  claim result or every job: JobId { @turns.unsent(job).size == 0 }
+  claim result is not none or every job: JobId { @turns.unsent(job).size == 0 }
 
-  var turn = @turns.next(@turn_bytes) else return false
+  var turn = try @turns.next(@turn_bytes)
   spec sending = turn.events
   spec job = turn.job
   prove every event in sending { of_job(@recorded(), job).has(event) }
@@ -146,5 +168,5 @@ fn Packer.send_turn(edit self, edit out: List<u8>) -> Bool {
     @writer.put(edit out, @mux.frame_for(event))
   }
 
-  true
+  turn.job
 }

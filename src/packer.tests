@@ -56,6 +56,18 @@ test "once the rest has been sent, later samples find the pipe free" {
   expect pieces_in(stream) == "a1 b1 a2 a3 a4 a5 b2 a6"
 }
 
+test "queued samples wait for their turns, however much time passes" {
+  var stream = List<u8>()
+  var packer = Packer.start(1000, 2, edit stream)
+  packer.queue(wrote(0, "a", "a1a2a3"))
+  expect packer.send_turn(edit stream) == 1 and packer.is_busy(1)
+
+  packer.queue(wrote(900, "b", "b1"))
+  expect packer.send_turn(edit stream) == 2 and not packer.is_busy(2)
+  packer.finish(edit stream)
+  expect pieces_in(stream) == "a1 b1 a2 a3"
+}
+
 test "the latest time and the highest rate don't overflow" {
   expect sent(Int.max_value(), [wrote(0, "a", "a1"), wrote(Size.largest(), "b", "b1")]) == "a1 b1"
 }

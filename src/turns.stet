@@ -26,6 +26,8 @@ pub spec fn Turns.unsent(self, job: JobId) -> [Event] {
   if @waiting.get(job) is some(queue) { queue.items() } else { [] }
 }
 
+pub fn Turns.is_busy(self, job: JobId) -> Bool { @waiting.has(job) }
+
 pub fn Turns.add(edit self, take event: Event) {
   spec owner = (old event).channel.job
 
