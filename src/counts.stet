@@ -1,4 +1,4 @@
-// Counts of what has really gone by: bytes, lines, events, jobs and channel numbers.
+// Counts of what has really gone by: bytes, lines, events, jobs, channel numbers and milliseconds.
 
 pub fn plus(count: Size, more: Size) -> Size { Size.of(count + more) else too_many() }
 

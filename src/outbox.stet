@@ -1,0 +1,96 @@
+// Carries samples from the tasks that watch real jobs to the one that writes their stream. A slow
+// reader blocks only that one, so a job can still be stopped on time.
+import io
+import tasks
+import ./counts
+import ./events { JobId, JobName }
+import ./packer { Packer }
+import ./samples { Activity, Sample }
+
+const arrived = tasks.Notify.new()
+const sent = tasks.Notify.new()  // Each job has its own, which is derived from this.
+
+pub shared port Outbox = Backlog {
+  open,
+  add,
+  close,
+  take_samples,
+  mark_sent,
+  is_busy,
+  busy_count,
+  is_closed,
+}
+
+pub data Job { id: JobId, name: JobName }
+
+pub type Backlog {
+  start: MonotonicTime,
+  last_job: JobId = 0,
+  samples: List<Sample> = [],  // Those that the packer hasn't had yet.
+  busy: Set<JobId> = Set(),    // The jobs with something waiting, here or in the packer.
+  has_closed: Bool = false,
+}
+
+pub fn Backlog.new() -> Backlog { Backlog { start: Clock.monotonic() } }
+
+// The packer counts jobs in the same way, so this is the id that the stream will have.
+fn Backlog.open(edit self, name: JobName) -> Job {
+  @last_job = counts.plus(@last_job, 1)
+  job = Job { id: @last_job, name }
+  @add(job, :started)
+  job
+}
+
+fn Backlog.add(edit self, job: Job, take activity: Activity) {
+  ms = Size.of((Clock.monotonic() - @start).ms()) else counts.too_many()
+  @samples.push(Sample { ms, job: job.name, instance: job.id, activity })
+  @busy.add(job.id)
+  arrived.wake_all()
+}
+
+// Says that nothing more will be added.
+fn Backlog.close(edit self) {
+  @has_closed = true
+  arrived.wake_all()
+}
+
+fn Backlog.take_samples(edit self) -> List<Sample> { replace(edit @samples, []) }
+
+fn Backlog.mark_sent(edit self, job: JobId) {
+  @busy.swap_remove(job)
+  sent.derive(job).wake_all()
+}
+
+fn Backlog.is_busy(self, job: JobId) -> Bool { @busy.has(job) }
+fn Backlog.busy_count(self) -> Size { @busy.size }
+fn Backlog.is_closed(self) -> Bool { @has_closed }
+
+// Returns false if the wait was cut short.
+pub fn wait_until_sent(job: Job) -> Bool {
+  sent.derive(job.id).wait_until(forever, () => not Outbox.is_busy(job.id))
+}
+
+// Returns once the outbox is closed and empty. Each turn is written before the next is chosen, so a
+// job that becomes busy meanwhile gets its place in the line.
+pub fn send(edit packing: Packer, write: fn([u8]) fails io.Error) {
+  proved require packing.is_running()
+  claim packing.is_running()
+
+  var stream = List<u8>()
+  tasks.uncanceled(
+    forever,
+    () => loop {
+      for sample in Outbox.take_samples() { packing.queue(sample) }
+      job = packing.send_turn(edit stream) else {
+        if Outbox.is_closed() { return }
+        _ = arrived.wait()
+        continue
+      }
+
+      if not packing.is_busy(job) { Outbox.mark_sent(job) }
+      write(stream)
+      stream.clear()
+      _ = tasks.yield_now()
+    },
+  )
+}
