@@ -1,5 +1,6 @@
 // The command line, and the exit codes.
 import cli
+import exec
 import file_changes
 import io
 import sockets
@@ -8,9 +9,11 @@ import tasks
 import ./counts
 import ./damage { Damage }
 import ./events { Event }
+import ./job_list { Entry, InvalidEntry }
 import ./packer { Packer, Rate }
 import ./receiver { Receiver }
 import ./roster { Roster }
+import ./runner { Positive }
 import ./samples { InvalidSample }
 import ./screen { Style }
 import ./turns { TurnBytes }
@@ -19,9 +22,16 @@ import ./view { View }
 
 // Carries many jobs' output over one pipe.
 type Command =
-  | pack(samples: cli.FileOrDash?, PackOptions)     // pack timed samples into a stream
+  | run(list: cli.FileOrDash?, RunOptions)  // run a list of commands, and write their stream
+  | pack(samples: cli.FileOrDash?, PackOptions)  // pack timed samples into a stream
   | unpack(stream: cli.FileOrDash?, UnpackOptions)  // write a file for each channel
-  | view(stream: cli.FileOrDash?, Style)            // show a stream as whole, labeled lines
+  | view(stream: cli.FileOrDash?, Style)  // show a stream as whole, labeled lines
+
+data RunOptions {
+  out: cli.File?,          // write the stream here, and don't print it
+  jobs: Positive = 4,      // how many commands may run at once
+  turn: TurnBytes = 1024,  // bytes of output that a job may send in one turn
+}
 
 data PackOptions {
   out: cli.File?,          // save the stream here, and don't print it
@@ -36,6 +46,10 @@ data UnpackOptions {
 Command is cli.Cli
 UnpackOptions is cli.Cli { into as "--into FOLDER" }
 
+RunOptions is cli.Cli {
+  out as "-o --out", jobs as "--jobs N", turn as "--turn BYTES"
+}
+
 PackOptions is cli.Cli {
   out as "-o --out", rate as "--rate BYTES", turn as "--turn BYTES"
 }
@@ -43,6 +57,7 @@ PackOptions is cli.Cli {
 const exit_unfinished: u8 = 1
 const exit_trouble: u8 = 2
 const exit_damaged: u8 = 3
+const exit_failed: u8 = 4
 const exit_unread: u8 = 141  // As a shell reports SIGPIPE.
 
 // After this long without a whole sample, a live build's waiting output is sent.
@@ -75,6 +90,7 @@ fn run_and_report(command: Command) -> u8 {
     if Stdout.flush() is :failed(:closed) { return exit_unread }
     match e {
       Refusal(refusal) => report(exit_trouble, refusal.message)
+      InvalidSample(invalid) => report(exit_trouble, invalid.reason)
       io.Error(error) => report(exit_trouble, "{error}")
     }
   }
@@ -86,23 +102,53 @@ fn report(exit_code: u8, message: Str) -> u8 {
 
 fn run(command: Command) -> u8 {
   match command {
+    :run(file, options) => run_jobs(file?.path(), options)
     :pack(file, options) => pack(file?.path(), options)
     :unpack(file, options) => unpack(file?.path(), options.into.path())
     :view(file, style) => show(file?.path(), style)
   }
 }
 
+fn run_jobs(source: Path?, options: RunOptions) -> u8 {
+  target = options.out?.path()
+  check_target(source, target, "the list")
+  entries = read_list(source)
+  settings = runner.Settings { jobs: options.jobs, turn: options.turn }
+  var succeeded = false
+  write_live(target, write => succeeded = runner.run(entries, settings, write))
+  if succeeded { 0 } else { exit_failed }
+}
+
+fn read_list(source: Path?) -> List<Entry> {
+  var input = io.reader_or_stdin(source)
+  var entries = List<Entry>(), line_number: Size = 0
+  while next_line(edit input, edit line_number) is some(line) {
+    parsed = job_list.parse(line) catch InvalidEntry { reason } {
+      fail Refusal { message: "line {line_number}: {reason}" }
+    }
+
+    if parsed is some(entry) { entries.push(entry) }
+  }
+
+  entries
+}
+
+// Holds nothing back, and keeps what was written if `fill` fails. A slow reader blocks no other
+// task.
+fn write_live<E>(target: Path?, fill: fn(fn([u8]) fails io.Error) fails E | io.Error) {
+  if target is some(path) and not is_printed(path) {
+    if io.stat(path) is some(found) and found.kind != :file { return exec.output_to(path, fill) }
+    file = file_changes.create(path)
+    fill(bytes => file.add(bytes))
+    file.sync()
+  } else {
+    fill(bytes => io.write_stdout(bytes))
+  }
+}
+
 fn pack(source: Path?, options: PackOptions) -> u8 {
   target = options.out?.path()
-  if target is none and Terminal.is_terminal(:output) {
-    fail Refusal { message: "a stream is binary, so pipe it to a command or give --out" }
-  }
-
-  if is_one_file(source else "/dev/stdin", target else "/dev/stdout") {
-    writer = if target is none { "the stream" } else { "--out" }
-    fail Refusal { message: "{writer} would overwrite the samples" }
-  }
-
+  check_target(source, target, "the samples")
   var input = io.reader_or_stdin(source)
 
   // A Reader has no size for a file that a script has begun to read, or opened with `<>`.
@@ -119,6 +165,17 @@ fn pack(source: Path?, options: PackOptions) -> u8 {
   }
 
   0
+}
+
+fn check_target(source: Path?, target: Path?, input_name: Str) {
+  if target is none and Terminal.is_terminal(:output) {
+    fail Refusal { message: "a stream is binary, so pipe it to a command or give --out" }
+  }
+
+  if is_one_file(source else "/dev/stdin", target else "/dev/stdout") {
+    writer = if target is none { "the stream" } else { "--out" }
+    fail Refusal { message: "{writer} would overwrite {input_name}" }
+  }
 }
 
 // A socket or a device doesn't count, since writing to it takes nothing from what's to be read.
@@ -179,16 +236,16 @@ fn add_samples(
   var line_number: Size = 0
   loop {
     next = if is_live and not holds_sample(input) {
-      tasks.limit_waits(pause, () => next_sample(edit input, edit line_number)) catch error {
+      tasks.limit_waits(pause, () => next_line(edit input, edit line_number)) catch error {
         // These mean that the time ran out, during a read or between two. After a signal, the
         // next read fails too.
         if error.reason is not :busy | :canceled { fail error }
         packing.send_rest(edit stream)
         write(replace(edit stream, []))
-        next_sample(edit input, edit line_number)
+        next_line(edit input, edit line_number)
       }
     } else {
-      next_sample(edit input, edit line_number)
+      next_line(edit input, edit line_number)
     }
 
     line = next else return
@@ -214,7 +271,7 @@ fn holds_sample(input: io.Reader) -> Bool { input.buffered().trim_start().has('\
 
 // Returns the next line that isn't blank. If it fails, a line that has partly arrived is still
 // unread.
-fn next_sample(edit input: io.Reader, edit line_number: Size) -> List<u8>? {
+fn next_line(edit input: io.Reader, edit line_number: Size) -> List<u8>? {
   loop {
     if not input.buffered().has('\n') and should_stop() { fail stopped(input) }
     line = try input.read_line()

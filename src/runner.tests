@@ -1,0 +1,99 @@
+// These tests run `run` on a simulated machine, whose shells play scripts. test/jobs.py has real
+// ones.
+import exec { Script, ScriptStep }
+import server/scenarios {
+  CommandResult, read_file, read_file_bytes, run_command, start_command, wait, write_file,
+}
+import ./main
+
+with scenarios
+
+fn with_shell(scene: fn()) { scenarios.run(main.main, autostart: false, scene) }
+
+fn define(command: Str, steps: [ScriptStep], code: Int = 0) {
+  Exec.register("/bin/sh", Script { steps, code }, [command])
+}
+
+fn commands_run() -> List<Text> { Exec.calls.map(words => words[2]) }
+
+fn viewed(exit_code: Int) -> List<Text> {
+  shown = run_command("view s")
+  expect shown.exit_code == exit_code
+  shown.stdout.lines().map(line => copy line)
+}
+
+test "jobs start in order as there's room, and a failure stops no other" {
+  with_shell(() => {
+    define("slow", [:stdout("one "), :sleep(9s), :stdout("done\n")])
+    define("bad", [:sleep(1s), :stderr("FAIL\n")], code: 3)
+    define("good", [:stdout("ok\n")])
+    expect run_command("run --jobs 2 -o s", input: "# a build\r\nw: slow\r\n\nw: bad\nnext: good")
+      == CommandResult { exit_code: 4 }
+    expect Exec.calls[0] == ["/bin/sh", "-c", "slow"]
+    expect viewed(0) == [
+      "[2 w err] FAIL",
+      "[2 w exit] 3",
+      "[3 next out] ok",
+      "[3 next exit] 0",
+      "[1 w out] one done",
+      "[1 w exit] 0",
+    ]
+  })
+}
+
+test "four jobs run at once by default, and their output is written as they go" {
+  with_shell(() => {
+    define("hang", [:stdout("waiting"), :sleep(2s)])
+    is_saved = each(false, true)
+    running = start_command(
+      if is_saved { "run -o s" } else { "run -" },
+      piped_input: "a: hang\n".repeat(5).bytes,
+    )
+    wait(250ms)
+    if not is_saved { write_file("s", running.stdout_bytes()) }
+    expect viewed(3).count(line => line.ends_with("waiting")) == 4
+    expect running.wait_for_exit(5s) == 0 and commands_run().size == 5
+  })
+}
+
+test "a list with no jobs succeeds, and replaces a longer file" {
+  with_shell(() => {
+    write_file("s", "old".repeat(100))
+    expect run_command("run -o s", input: each("", "# nothing\n")) == CommandResult {}
+    expect viewed(0).is_empty()
+  })
+}
+
+test "unless the list and the options are good, nothing starts and no file changes" {
+  (arguments, message) = each(
+    ("bad -o s", "line 3: expected NAME: COMMAND"),
+    ("missing -o s", "no such file"),
+    ("s -o ./s", "--out would overwrite the list"),
+    ("good -o missing/s", "no such file"),
+    ("good -o s --jobs 0", "--jobs"),
+    ("good -o s --turn 0", "--turn"),
+    ("good -o s --rate 1", "--rate"),
+  )
+
+  with_shell(() => {
+    write_file("bad", "a: make\n\nmake all\n")
+    for file in ["good", "s"] { write_file(file, "a: make\n") }
+    refused = run_command("run {arguments}")
+    expect refused.exit_code == 2 and refused.stderr.contains(message)
+    expect run_command("run good", has_terminal: true).exit_code == 2
+    expect commands_run().is_empty() and read_file("s") == "a: make\n"
+  })
+}
+
+test "a command that can't start is an unfinished job" {
+  with_shell(() => {
+    Exec.only_scripts = true
+    define("good", [])
+    expect run_command("run -o s", input: "a: unknown\nb: good") == CommandResult {
+      exit_code: 4,
+      stderr: "jobmux: a couldn't start: no such file or folder\n",
+    }
+
+    expect viewed(1) == ["[2 b exit] 0", "[1 a unfinished] no exit frame"]
+  })
+}

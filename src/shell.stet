@@ -1,0 +1,92 @@
+// One job's shell, its process group and its two pipes.
+import exec
+import net
+import system { FsError }
+import tasks
+import ./events { OutputRole }
+import ./outbox { Job, Outbox }
+
+const read_bytes = 16_384
+
+// How many times a job's pipes are read before it has to wait for the stream's reader.
+const reads_ahead = 4
+
+// The shell isn't reaped until its group has been killed, so the group's number can't be reused.
+pub type Shell {
+  child: exec.Child,
+  open: List<Pipe>,  // The pipes that haven't been read to their end.
+}
+
+data Pipe { role: OutputRole, conn: net.ConnId }
+
+pub fn Shell.start(command: [u8]) -> Shell {
+  options = exec.Start {
+    output: :pipe,
+    error: :pipe,
+    group: :new_group,
+    settings: withheld_variables(),
+  }
+
+  child = match exec.start(exec.any_shell("/bin/sh", system.decode_file_name(command)), options) {
+    :started(started) => started
+    :not_runnable => fail FsError.invalid
+    :failed(reason) => fail reason
+  }
+
+  out = Exec.stream(child, :output) else fail FsError.closed
+  err = Exec.stream(child, :error) else fail FsError.closed
+  Shell { child, open: [Pipe { role: :out, conn: out }, Pipe { role: :err, conn: err }] }
+}
+
+// A child only inherits these if they're named, and a job gets the whole environment.
+fn withheld_variables() -> List<exec.EnvVar> {
+  Env.names().filter(name => name.starts_with("STET_")).filter_map(name => exec.EnvVar {
+    name: system.any_setting(name),
+    value: try Env.get_any(name),
+  })
+}
+
+// Puts all of the job's output in the outbox, and kills what's left of its group. Returns its exit
+// code if it ended by itself.
+pub fn Shell.finish(take self, job: Job) -> Int? {
+  has_ended = @follow(job, reads_ahead)
+  _ = Exec.signal(@child, :kill, true)
+  status = exec.wait_for_end(@child)
+  if has_ended { exit_code(status) } else { none }
+}
+
+fn exit_code(status: exec.StopResult) -> Int? {
+  match status {
+    :exited(code) => code
+    :killed(signal) => signal.checked_add(128)
+    :gone | :timed_out => none
+  }
+}
+
+// Passes output on until the job ends. Returns false if that was cut short.
+fn Shell.follow(edit self, job: Job, max_reads_ahead: Size) -> Bool {
+  loop {
+    for _ in 0..max_reads_ahead {
+      if @open.is_empty() { return Exec.wait_without_reaping(@child) is :exited }
+      if Net.wait_for_any(@open.map(pipe => pipe.conn), []) is not :ready(_) { return false }
+      _ = @read_pipes(job)
+    }
+
+    if not outbox.wait_until_sent(job) { return false }
+  }
+}
+
+// Reads each open pipe once, without waiting. Returns whether there was any output.
+fn Shell.read_pipes(edit self, job: Job) -> Bool {
+  var bytes = List<u8>(), found_output = false
+  bytes.reserve(read_bytes)
+  for pipe in replace(edit @open, []) {
+    if Net.read_some(pipe.conn, edit bytes, read_bytes) is not :closed { @open.push(pipe) }
+    if bytes.is_empty() { continue }
+    Outbox.add(job, :wrote(pipe.role, bytes))
+    bytes.clear()
+    found_output = true
+  }
+
+  found_output
+}

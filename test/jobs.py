@@ -1,0 +1,88 @@
+#!/usr/bin/env python3
+"""Has $PROGRAM run real commands as jobs."""
+import os
+import pathlib
+import select
+import subprocess
+
+PROGRAM = os.environ["PROGRAM"]
+PIPE = subprocess.PIPE
+
+
+def run(*arguments, given="", **options):
+    done = subprocess.run([PROGRAM, *arguments], input=given.encode(), capture_output=True, timeout=60, **options)
+    return done.returncode, done.stdout.decode(), done.stderr.decode()
+
+
+def viewed(exit_code):
+    code, shown, _ = run("view", "s")
+    assert code == exit_code, (code, shown)
+    return shown.splitlines()
+
+
+def each_job_has_its_output_and_its_exit_code():
+    pathlib.Path("build.jobs").write_text(
+        "# a build\n"
+        "compile: printf 'main.c ... '; echo ok\n"
+        "\n"
+        "test:unit: echo 'FAIL: net' >&2; exit 3\n"
+        "late: echo first; (sleep 0.6; echo later) &\n"
+        "crash: printf half; kill -KILL $$\n"
+    )
+    assert run("run", "build.jobs", "--jobs", "1", "-o", "s") == (4, "", "")
+    assert viewed(0) == [
+        "[1 compile out] main.c ... ok", "[1 compile exit] 0",
+        "[2 test:unit err] FAIL: net", "[2 test:unit exit] 3",
+        "[3 late out] first", "[3 late out] later", "[3 late exit] 0",
+        "[4 crash out, no newline] half", "[4 crash exit] 137",
+    ]
+
+
+def jobs_share_a_name_and_get_no_input():
+    pathlib.Path("build.jobs").write_text(
+        "w: printf 'one '; touch a; until test -e b; do sleep 0.05; done; sleep 0.6; echo done\n"
+        "w: until test -e a; do sleep 0.05; done; sleep 0.2; echo two\n"
+        "next: cat; echo three; touch b\n"
+    )
+    assert run("run", "build.jobs", "--jobs", "2", "-o", "s", given="not for the jobs\n") == (0, "", "")
+    assert viewed(0) == [
+        "[2 w out] two", "[2 w exit] 0", "[3 next out] three", "[3 next exit] 0", "[1 w out] one done", "[1 w exit] 0",
+    ]
+
+
+def a_bad_line_starts_nothing():
+    code, printed, message = run("run", "-o", "refused", given="first: touch made\n\nmake all\n")
+    assert (code, printed) == (2, "") and "line 3" in message
+    assert not os.path.exists("made") and not os.path.exists("refused")
+
+
+def a_job_gets_the_folder_and_the_whole_environment():
+    variables = {b"API_TOKEN": b"secret", b"STET_FLAVOR": b"plain", b"LATIN": b"caf\xe9"}
+    given = "a: echo $API_TOKEN $STET_FLAVOR $LATIN; pwd -P; yes | head -1"
+    assert run("run", "-o", "s", given=given, env={**os.environb, **variables}) == (0, "", "")
+    assert viewed(0) == ["[1 a out] secret plain caf\\xe9", f"[1 a out] {os.getcwd()}", "[1 a out] y", "[1 a exit] 0"]
+
+
+def a_job_that_closes_its_output_runs_on():
+    assert run("run", "-o", "s", given="a: exec >&- 2>&-; sleep 0.3; exit 7") == (4, "", "")
+    assert viewed(0) == ["[1 a exit] 7"]
+
+
+def view_follows_a_build_however_the_pipe_is_named():
+    os.mkfifo("pipe")
+    pathlib.Path("live.jobs").write_text("a: echo waiting; until rm seen 2>&-; do sleep 0.02; done\n")
+    for writer in ["> pipe", "-o pipe", "-o /dev/stdout > pipe", "-o /dev/fd/3 3> pipe"]:
+        running = subprocess.Popen(f'exec "$PROGRAM" run live.jobs {writer}', shell=True)
+        with running, subprocess.Popen([PROGRAM, "view", "pipe"], stdout=PIPE, bufsize=0) as viewer:
+            is_shown = select.select([viewer.stdout], [], [], 30)[0]
+            pathlib.Path("seen").touch()
+            assert is_shown and viewer.stdout.readall() == b"[1 a out] waiting\n[1 a exit] 0\n", writer
+        assert (running.returncode, viewer.returncode) == (0, 0), writer
+
+
+each_job_has_its_output_and_its_exit_code()
+jobs_share_a_name_and_get_no_input()
+a_bad_line_starts_nothing()
+a_job_gets_the_folder_and_the_whole_environment()
+a_job_that_closes_its_output_runs_on()
+view_follows_a_build_however_the_pipe_is_named()
