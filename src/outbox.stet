@@ -8,7 +8,7 @@ import ./packer { Packer }
 import ./samples { Activity, Sample }
 
 const arrived = tasks.Notify.new()
-const sent = tasks.Notify.new()  // Each job has its own, which is derived from this.
+const sent = tasks.Notify.new()  // Each job also has its own, which is derived from this.
 
 pub shared port Outbox = Backlog {
   open,
@@ -59,6 +59,7 @@ fn Backlog.take_samples(edit self) -> List<Sample> { replace(edit @samples, []) 
 fn Backlog.mark_sent(edit self, job: JobId) {
   @busy.swap_remove(job)
   sent.derive(job).wake_all()
+  sent.wake_all()
 }
 
 fn Backlog.is_busy(self, job: JobId) -> Bool { @busy.has(job) }
@@ -68,6 +69,11 @@ fn Backlog.is_closed(self) -> Bool { @has_closed }
 // Returns false if the wait was cut short.
 pub fn wait_until_sent(job: Job) -> Bool {
   sent.derive(job.id).wait_until(forever, () => not Outbox.is_busy(job.id))
+}
+
+// Returns false if the wait was cut short.
+pub fn wait_for_fewer_busy(limit: Int) -> Bool {
+  sent.wait_until(forever, () => Outbox.busy_count() < limit)
 }
 
 // Returns once the outbox is closed and empty. Each turn is written before the next is chosen, so a

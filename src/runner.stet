@@ -1,9 +1,9 @@
 // Runs a list of commands, each in a task of its own, while one more task writes their stream.
 import io
-import semaphore { Semaphore }
 import tasks
+import ./counts
 import ./job_list { Entry }
-import ./outbox { Backlog, Outbox }
+import ./outbox { Backlog, Job, Outbox }
 import ./packer { Packer }
 import ./shell { Shell }
 import ./turns { TurnBytes }
@@ -12,8 +12,31 @@ pub type Positive = Int where it >= 1
 
 pub data Settings { jobs: Positive, turn: TurnBytes }
 
-// Jobs start one at a time, in the order in which they asked to.
-shared port Starting = Semaphore
+// A job that ends leaves its last output waiting for the reader. Once this many more jobs are busy
+// than may run, no new one starts, or a long list would fill memory.
+const busy_beyond_running = 16
+
+const line_is_next = tasks.Notify.new()  // Each line has its own, which is derived from this.
+const job_ended = tasks.Notify.new()
+
+shared port Progress = Tally { pass_line, start_job, end_job, lines_started, jobs_running }
+
+type Tally { lines: Size = 0, running: Set<Job> = Set() }
+
+fn Tally.pass_line(edit self) {
+  @lines = counts.plus(@lines, 1)
+  line_is_next.derive(@lines).wake_all()
+}
+
+fn Tally.start_job(edit self, job: Job) { @running.add(job) }
+
+fn Tally.end_job(edit self, job: Job) {
+  @running.swap_remove(job)
+  job_ended.wake_all()
+}
+
+fn Tally.lines_started(self) -> Size { @lines }
+fn Tally.jobs_running(self) -> Size { @running.size }
 
 // Returns whether every command succeeded.
 pub fn run(entries: [Entry], settings: Settings, write: fn([u8]) fails io.Error) -> Bool {
@@ -21,7 +44,7 @@ pub fn run(entries: [Entry], settings: Settings, write: fn([u8]) fails io.Error)
   var packing = Packer.start(Int.max_value(), settings.turn, edit stream)
   write(replace(edit stream, []))
 
-  (_, succeeded) = with Outbox = Backlog.new(), Starting = Semaphore.new(1) {
+  (_, succeeded) = with Outbox = Backlog.new(), Progress = Tally {} {
     tasks.all(() => outbox.send(edit packing, write), () => run_all(entries, settings))
   }
 
@@ -31,29 +54,65 @@ pub fn run(entries: [Entry], settings: Settings, write: fn([u8]) fails io.Error)
 }
 
 fn run_all(entries: [Entry], settings: Settings) -> Bool {
-  outcomes = tasks.map(entries, max_tasks: settings.jobs, entry => try_once(entry))
+  outcomes = tasks.map_index(entries.size, max_tasks: settings.jobs, at => {
+    run_line(at, entries[at], settings)
+  })
+
   Outbox.close()
-  outcomes.all(outcome => outcome is :succeeded)
+  outcomes.all(succeeded => succeeded)
 }
 
-type Outcome = succeeded | failed | not_started
+// Returns whether the line's command succeeded.
+fn run_line(at: Int, entry: Entry, settings: Settings) -> Bool {
+  // Tasks may run in any order, and jobs have to start in the list's.
+  is_next = line_is_next.derive(at).wait_until(forever, () => Progress.lines_started() == at)
+  if not is_next { return false }
+  attempt = start(entry, settings) else return false
+  Progress.pass_line()
+  finish(attempt) == 0
+}
 
-fn try_once(entry: Entry) -> Outcome {
-  started = semaphore.with_permit(Starting, () => start(entry)) catch _ { return :not_started }
+// One try at a line. It has no shell if that couldn't be started.
+type Attempt { job: Job, shell: Shell? }
+
+// Returns none if the task was canceled first.
+fn start(entry: Entry, settings: Settings) -> Attempt? {
+  if not outbox.wait_for_fewer_busy(settings.jobs.saturating_add(busy_beyond_running)) {
+    return none
+  }
+
+  shell = start_when_able(entry.command) catch reason {
+    if reason is :canceled { return none }
+    io.print_error("jobmux: {entry.name} couldn't start: {reason}")
+    return Attempt { job: Outbox.open(entry.name), shell: none }
+  }
+
   job = Outbox.open(entry.name)
-  code = match take started {
+  Progress.start_job(job)
+  Attempt { job, shell }
+}
+
+// If the system is out of processes or descriptors, it has some again when another job ends.
+fn start_when_able(command: [u8]) -> Shell {
+  loop {
+    others = Progress.jobs_running()
+    return Shell.start(command) catch reason {
+      if reason is not :busy | :too_many or others == 0 { fail reason }
+      if Progress.jobs_running() >= others { _ = job_ended.wait() }
+      continue
+    }
+  }
+}
+
+// Returns the job's exit code, if it ended by itself.
+fn finish(take attempt: Attempt) -> Int? {
+  Attempt { job, shell } = take attempt
+  code = match take shell {
     some(running) => running.finish(job)
     none => none
   }
 
   Outbox.add(job, if code is some(number) { :exited(number) } else { :lost })
-  if code == 0 { :succeeded } else { :failed }
-}
-
-// Returns none if the command can't be started.
-fn start(entry: Entry) -> Shell? {
-  Shell.start(entry.command) catch reason {
-    io.print_error("jobmux: {entry.name} couldn't start: {reason}")
-    return none
-  }
+  Progress.end_job(job)
+  code
 }

@@ -97,3 +97,14 @@ test "a command that can't start is an unfinished job" {
     expect viewed(1) == ["[2 b exit] 0", "[1 a unfinished] no exit frame"]
   })
 }
+
+test "jobs that all have room start in the list's order" {
+  with_shell(() => {
+    commands = List.filled_by(20, number => "echo {number}")
+    for command in commands { define(command, []) }
+    list = commands.map(command => "a: {command}\n").join("")
+    expect run_command("run -o s --jobs {each(3, 20, Int.max_value())}", input: list)
+      == CommandResult {}
+    expect commands_run() == commands
+  })
+}

@@ -2,8 +2,11 @@
 """Has $PROGRAM run real commands as jobs."""
 import os
 import pathlib
+import random
+import resource
 import select
 import subprocess
+import time
 
 PROGRAM = os.environ["PROGRAM"]
 PIPE = subprocess.PIPE
@@ -80,9 +83,34 @@ def view_follows_a_build_however_the_pipe_is_named():
         assert (running.returncode, viewer.returncode) == (0, 0), writer
 
 
+def more_jobs_are_asked_for_than_files_can_be_open():
+    jobs = range(1, 501)
+    given = "".join(f"j{job}: sleep 0.1; echo {job}\n" for job in jobs)
+    few_files = lambda: resource.setrlimit(resource.RLIMIT_NOFILE, (128, 128))
+    assert run("run", "--jobs", "500", "-o", "s", given=given, preexec_fn=few_files) == (0, "", "")
+    assert sorted(viewed(0)) == sorted(f"[{job} j{job} {end}" for job in jobs for end in [f"out] {job}", "exit] 0"])
+
+
+def a_slow_reader_makes_the_jobs_wait_and_loses_nothing():
+    burst = random.Random(1).randbytes(30_000_000)
+    pathlib.Path("burst").write_bytes(burst)
+    small = "".join("small: head -c 30000 burst; echo >> ended\n" for _ in range(200))
+    pathlib.Path("slow.jobs").write_text("loud: cat burst; touch loud\nerr: cat burst >&2; touch loud\n" + small)
+    with subprocess.Popen([PROGRAM, "run", "slow.jobs"], stdout=PIPE) as running:
+        time.sleep(1.5)
+        ended = pathlib.Path("ended")
+        assert not os.path.exists("loud") and (not ended.exists() or len(ended.read_text()) < 30)
+        subprocess.run([PROGRAM, "unpack", "--into", "slow"], stdin=running.stdout, stdout=PIPE, check=True)
+    assert running.returncode == 0
+    assert pathlib.Path("slow/1-loud.out").read_bytes() == pathlib.Path("slow/2-err.err").read_bytes() == burst
+    assert all(pathlib.Path(f"slow/{job}-small.out").read_bytes() == burst[:30000] for job in range(3, 203))
+
+
 each_job_has_its_output_and_its_exit_code()
 jobs_share_a_name_and_get_no_input()
 a_bad_line_starts_nothing()
 a_job_gets_the_folder_and_the_whole_environment()
 a_job_that_closes_its_output_runs_on()
 view_follows_a_build_however_the_pipe_is_named()
+more_jobs_are_asked_for_than_files_can_be_open()
+a_slow_reader_makes_the_jobs_wait_and_loses_nothing()
