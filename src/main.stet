@@ -30,6 +30,7 @@ type Command =
 data RunOptions {
   out: cli.File?,          // write the stream here, and don't print it
   jobs: Positive = 4,      // how many commands may run at once
+  timeout: Positive?,      // stop a job after this many seconds
   turn: TurnBytes = 1024,  // bytes of output that a job may send in one turn
 }
 
@@ -47,7 +48,7 @@ Command is cli.Cli
 UnpackOptions is cli.Cli { into as "--into FOLDER" }
 
 RunOptions is cli.Cli {
-  out as "-o --out", jobs as "--jobs N", turn as "--turn BYTES"
+  out as "-o --out", jobs as "--jobs N", timeout as "--timeout SECONDS", turn as "--turn BYTES"
 }
 
 PackOptions is cli.Cli {
@@ -113,7 +114,8 @@ fn run_jobs(source: Path?, options: RunOptions) -> u8 {
   target = options.out?.path()
   check_target(source, target, "the list")
   entries = read_list(source)
-  settings = runner.Settings { jobs: options.jobs, turn: options.turn }
+  timeout = if options.timeout is some(seconds) { Duration.from_seconds(seconds) } else { forever }
+  settings = runner.Settings { jobs: options.jobs, timeout, turn: options.turn }
   var succeeded = false
   write_live(target, write => succeeded = runner.run(entries, settings, write))
   if succeeded { 0 } else { exit_failed }

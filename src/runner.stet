@@ -10,7 +10,7 @@ import ./turns { TurnBytes }
 
 pub type Positive = Int where it >= 1
 
-pub data Settings { jobs: Positive, turn: TurnBytes }
+pub data Settings { jobs: Positive, timeout: Duration, turn: TurnBytes }
 
 // A job that ends leaves its last output waiting for the reader. Once this many more jobs are busy
 // than may run, no new one starts, or a long list would fill memory.
@@ -69,7 +69,7 @@ fn run_line(at: Int, entry: Entry, settings: Settings) -> Bool {
   if not is_next { return false }
   attempt = start(entry, settings) else return false
   Progress.pass_line()
-  finish(attempt) == 0
+  finish(attempt, settings.timeout) == 0
 }
 
 // One try at a line. It has no shell if that couldn't be started.
@@ -105,10 +105,10 @@ fn start_when_able(command: [u8]) -> Shell {
 }
 
 // Returns the job's exit code, if it ended by itself.
-fn finish(take attempt: Attempt) -> Int? {
+fn finish(take attempt: Attempt, timeout: Duration) -> Int? {
   Attempt { job, shell } = take attempt
   code = match take shell {
-    some(running) => running.finish(job)
+    some(running) => running.finish(job, timeout)
     none => none
   }
 

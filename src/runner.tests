@@ -71,6 +71,8 @@ test "unless the list and the options are good, nothing starts and no file chang
     ("s -o ./s", "--out would overwrite the list"),
     ("good -o missing/s", "no such file"),
     ("good -o s --jobs 0", "--jobs"),
+    ("good -o s --timeout 0", "--timeout"),
+    ("good -o s --timeout 1.5", "--timeout"),
     ("good -o s --turn 0", "--turn"),
     ("good -o s --rate 1", "--rate"),
   )
@@ -106,5 +108,24 @@ test "jobs that all have room start in the list's order" {
     expect run_command("run -o s --jobs {each(3, 20, Int.max_value())}", input: list)
       == CommandResult {}
     expect commands_run() == commands
+  })
+}
+
+test "each job has its own timeout, and keeps what it wrote until it was killed" {
+  with_shell(() => {
+    steps: List<ScriptStep> = [:sleep(2500ms), :stdout("late"), :sleep(1s), :stdout("too late")]
+    Exec.register("/bin/sh", Script { steps, ignores_signals: true }, ["deaf"])
+    define("in time", [:sleep(1500ms)])
+    expect run_command("run --jobs 1 --timeout 2 -o s", input: "a: deaf\nb: in time").exit_code == 4
+    expect Exec.signals == [:term, :kill, :kill]
+    expect viewed(1)
+      == ["[1 a out, no newline] late", "[2 b exit] 0", "[1 a unfinished] no exit frame"]
+  })
+}
+
+test "the longest timeout is as good as none" {
+  with_shell(() => {
+    define("good", [:sleep(1s)])
+    expect run_command("run --timeout {Int.max_value()} -o s", input: "a: good").exit_code == 0
   })
 }

@@ -11,6 +11,12 @@ const read_bytes = 16_384
 // How many times a job's pipes are read before it has to wait for the stream's reader.
 const reads_ahead = 4
 
+// A job can enlarge its pipes to this size. They hold 64 KB by default.
+const max_pipe_bytes = 1 << 20
+
+// From SIGTERM to SIGKILL.
+const time_to_stop = 1s
+
 // The shell isn't reaped until its group has been killed, so the group's number can't be reused.
 pub type Shell {
   child: exec.Child,
@@ -47,12 +53,31 @@ fn withheld_variables() -> List<exec.EnvVar> {
 }
 
 // Puts all of the job's output in the outbox, and kills what's left of its group. Returns its exit
-// code if it ended by itself.
-pub fn Shell.finish(take self, job: Job) -> Int? {
-  has_ended = @follow(job, reads_ahead)
-  _ = Exec.signal(@child, :kill, true)
-  status = exec.wait_for_end(@child)
-  if has_ended { exit_code(status) } else { none }
+// code if it ended by itself. At the timeout, or if the task is canceled, the job is stopped.
+pub fn Shell.finish(take self, job: Job, timeout: Duration) -> Int? {
+  has_ended = tasks.limit_waits(timeout, () => @follow(job)) or @has_ended_unnoticed(job)
+  tasks.uncanceled(forever, () => {
+    if not has_ended { @ask_to_stop(job) }
+    _ = Exec.signal(@child, :kill, true)
+    status = tasks.limit_waits(time_to_stop, () => exec.wait_for_end(@child))
+    @drain(job)
+    if has_ended { exit_code(status) } else { none }
+  })
+}
+
+// A job can end while its last output is waiting for a slow reader.
+fn Shell.has_ended_unnoticed(edit self, job: Job) -> Bool {
+  if not Exec.has_ended(@child) { return false }
+  @drain(job)
+  @open.is_empty()
+}
+
+fn Shell.ask_to_stop(edit self, job: Job) {
+  _ = Exec.signal(@child, :term, true)
+  tasks.limit_waits(time_to_stop, () => {
+    // A process that doesn't hold the job's output may still be cleaning up.
+    if @follow(job) { _ = tasks.sleep(time_to_stop) }
+  })
 }
 
 fn exit_code(status: exec.StopResult) -> Int? {
@@ -64,15 +89,22 @@ fn exit_code(status: exec.StopResult) -> Int? {
 }
 
 // Passes output on until the job ends. Returns false if that was cut short.
-fn Shell.follow(edit self, job: Job, max_reads_ahead: Size) -> Bool {
+fn Shell.follow(edit self, job: Job) -> Bool {
   loop {
-    for _ in 0..max_reads_ahead {
+    for _ in 0..reads_ahead {
       if @open.is_empty() { return Exec.wait_without_reaping(@child) is :exited }
       if Net.wait_for_any(@open.map(pipe => pipe.conn), []) is not :ready(_) { return false }
       _ = @read_pipes(job)
     }
 
     if not outbox.wait_until_sent(job) { return false }
+  }
+}
+
+// Takes what's in the pipes, but doesn't keep up with a process that's still writing to them.
+fn Shell.drain(edit self, job: Job) {
+  for _ in 0..=max_pipe_bytes / read_bytes {
+    if not @read_pipes(job) { return }
   }
 }
 

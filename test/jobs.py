@@ -5,6 +5,7 @@ import pathlib
 import random
 import resource
 import select
+import signal
 import subprocess
 import time
 
@@ -106,6 +107,55 @@ def a_slow_reader_makes_the_jobs_wait_and_loses_nothing():
     assert all(pathlib.Path(f"slow/{job}-small.out").read_bytes() == burst[:30000] for job in range(3, 203))
 
 
+def is_running(pid_file):
+    try:
+        return pathlib.Path(f"/proc/{int(pathlib.Path(pid_file).read_text())}/stat").read_text().split()[2] != "Z"
+    except (FileNotFoundError, ProcessLookupError):
+        return False
+
+
+def what_a_job_leaves_in_its_group_is_killed_as_it_ends():
+    given = "a: sleep 30 >&- 2>&- & echo $! > left\nb: sleep 0.3; ! grep -s '^State:.[RS]' /proc/$(cat left)/status"
+    assert run("run", "--jobs", "1", "-o", "s", given=given) == (0, "", "")
+
+
+def a_job_that_times_out_has_a_second_to_stop_and_no_exit_code():
+    given = (
+        "polite: trap 'echo bye; exit 0' TERM; sleep 30 & wait\n"
+        "deaf: trap '' TERM; sleep 30 & echo $! > deaf; sleep 1.3; printf still; wait\n"
+        "holder: sleep 30 & echo $! > holder\n"
+        "quiet: (trap 'sleep 0.3; touch cleaned' TERM; sleep 30 & wait) >&- 2>&- & wait\n"
+        "escaped: setsid sleep 30 & echo $! > escaped\n"
+        "paused: kill -STOP $$\n"
+    )
+    start = time.monotonic()
+    assert run("run", "--jobs", "6", "--timeout", "1", "-o", "s", given=given) == (4, "", "")
+    assert 2 <= time.monotonic() - start < 10
+    assert is_running("escaped")
+    os.kill(int(pathlib.Path("escaped").read_text()), signal.SIGKILL)
+    assert os.path.exists("cleaned") and not is_running("deaf") and not is_running("holder")
+    names = [line.split(":")[0] for line in given.splitlines()]
+    assert viewed(1) == ["[1 polite out] bye", "[2 deaf out, no newline] still"] + [
+        f"[{job} {name} unfinished] no exit frame" for job, name in enumerate(names, 1)
+    ]
+
+
+def a_blocked_reader_delays_no_timeout_and_costs_no_exit_code():
+    pathlib.Path("blocked.jobs").write_text(
+        "loud: echo $$ > pid; trap '' TERM; i=0; while :; do i=$((i+1)); printf '%0999d\\n' $i; echo $i >> count; done\n"
+        "brief: for i in 1 2 3 4 5 6 7 8; do sleep 0.05; echo $i; done; exit 5\n"
+    )
+    with subprocess.Popen([PROGRAM, "run", "blocked.jobs", "--timeout", "2"], stdout=PIPE) as running:
+        time.sleep(4.5)
+        was_running = is_running("pid")
+        pathlib.Path("s").write_bytes(running.stdout.read())
+    assert running.returncode == 4 and not was_running
+    shown = viewed(1)
+    numbers = [int(line.split()[-1]) for line in shown if line.startswith("[1 loud out]")]
+    assert numbers == list(range(1, len(numbers) + 1)) and len(numbers) >= len(pathlib.Path("count").read_text().split())
+    assert [line for line in shown if "brief" in line] == [f"[2 brief out] {i}" for i in range(1, 9)] + ["[2 brief exit] 5"]
+
+
 each_job_has_its_output_and_its_exit_code()
 jobs_share_a_name_and_get_no_input()
 a_bad_line_starts_nothing()
@@ -114,3 +164,6 @@ a_job_that_closes_its_output_runs_on()
 view_follows_a_build_however_the_pipe_is_named()
 more_jobs_are_asked_for_than_files_can_be_open()
 a_slow_reader_makes_the_jobs_wait_and_loses_nothing()
+what_a_job_leaves_in_its_group_is_killed_as_it_ends()
+a_job_that_times_out_has_a_second_to_stop_and_no_exit_code()
+a_blocked_reader_delays_no_timeout_and_costs_no_exit_code()
