@@ -1,7 +1,9 @@
 // Runs a list of commands, each in a task of its own, while one more task writes their stream.
 import io
+import semaphore { Semaphore }
 import tasks
 import ./counts
+import ./groups { Looking }
 import ./job_list { Entry }
 import ./outbox { Backlog, Job, Outbox }
 import ./packer { Packer }
@@ -44,7 +46,7 @@ pub fn run(entries: [Entry], settings: Settings, write: fn([u8]) fails io.Error)
   var packing = Packer.start(Int.max_value(), settings.turn, edit stream)
   write(replace(edit stream, []))
 
-  (_, succeeded) = with Outbox = Backlog.new(), Progress = Tally {} {
+  (_, succeeded) = with Outbox = Backlog.new(), Progress = Tally {}, Looking = Semaphore.new(1) {
     tasks.all(() => outbox.send(edit packing, write), () => run_all(entries, settings))
   }
 

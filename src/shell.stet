@@ -4,6 +4,7 @@ import net
 import system { FsError }
 import tasks
 import ./events { OutputRole }
+import ./groups
 import ./outbox { Job, Outbox }
 
 const read_bytes = 16_384
@@ -76,7 +77,7 @@ fn Shell.ask_to_stop(edit self, job: Job) {
   _ = Exec.signal(@child, :term, true)
   tasks.limit_waits(time_to_stop, () => {
     // A process that doesn't hold the job's output may still be cleaning up.
-    if @follow(job) { _ = tasks.sleep(time_to_stop) }
+    if @follow(job) { groups.wait_until_empty(Exec.pid(@child)) }
   })
 }
 

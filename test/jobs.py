@@ -156,6 +156,13 @@ def a_blocked_reader_delays_no_timeout_and_costs_no_exit_code():
     assert [line for line in shown if "brief" in line] == [f"[2 brief out] {i}" for i in range(1, 9)] + ["[2 brief exit] 5"]
 
 
+def a_stopped_job_makes_room_once_its_group_is_empty():
+    given = "a: sleep 30 >&- 2>&- & sleep 30\n" * 3 + "b: true"
+    assert run("run", "--jobs", "1", "--timeout", "1", "-o", "s", given=given) == (4, "", "")
+    seconds, line = run("view", "--times", "s")[1].split(maxsplit=1)
+    assert line.startswith("[4 b exit] 0") and 3 <= float(seconds) < 6, seconds
+
+
 each_job_has_its_output_and_its_exit_code()
 jobs_share_a_name_and_get_no_input()
 a_bad_line_starts_nothing()
@@ -167,3 +174,4 @@ a_slow_reader_makes_the_jobs_wait_and_loses_nothing()
 what_a_job_leaves_in_its_group_is_killed_as_it_ends()
 a_job_that_times_out_has_a_second_to_stop_and_no_exit_code()
 a_blocked_reader_delays_no_timeout_and_costs_no_exit_code()
+a_stopped_job_makes_room_once_its_group_is_empty()
