@@ -13,7 +13,7 @@ import ./job_list { Entry, InvalidEntry }
 import ./packer { Packer, Rate }
 import ./receiver { Receiver }
 import ./roster { Roster }
-import ./runner { Positive }
+import ./runner { Positive, Retries }
 import ./samples { InvalidSample }
 import ./screen { Style }
 import ./turns { TurnBytes }
@@ -31,6 +31,7 @@ data RunOptions {
   out: cli.File?,          // write the stream here, and don't print it
   jobs: Positive = 4,      // how many commands may run at once
   timeout: Positive?,      // stop a job after this many seconds
+  retries: Retries = 0,    // how many more times to try a job that fails
   turn: TurnBytes = 1024,  // bytes of output that a job may send in one turn
 }
 
@@ -48,7 +49,11 @@ Command is cli.Cli
 UnpackOptions is cli.Cli { into as "--into FOLDER" }
 
 RunOptions is cli.Cli {
-  out as "-o --out", jobs as "--jobs N", timeout as "--timeout SECONDS", turn as "--turn BYTES"
+  out as "-o --out",
+  jobs as "--jobs N",
+  timeout as "--timeout SECONDS",
+  retries as "--retries N",
+  turn as "--turn BYTES"
 }
 
 PackOptions is cli.Cli {
@@ -115,7 +120,13 @@ fn run_jobs(source: Path?, options: RunOptions) -> u8 {
   check_target(source, target, "the list")
   entries = read_list(source)
   timeout = if options.timeout is some(seconds) { Duration.from_seconds(seconds) } else { forever }
-  settings = runner.Settings { jobs: options.jobs, timeout, turn: options.turn }
+  settings = runner.Settings {
+    jobs: options.jobs,
+    timeout,
+    retries: options.retries,
+    turn: options.turn,
+  }
+
   var succeeded = false
   write_live(target, write => succeeded = runner.run(entries, settings, write))
   if succeeded { 0 } else { exit_failed }

@@ -11,8 +11,9 @@ import ./shell { Shell }
 import ./turns { TurnBytes }
 
 pub type Positive = Int where it >= 1
+pub type Retries = Int where it >= 0
 
-pub data Settings { jobs: Positive, timeout: Duration, turn: TurnBytes }
+pub data Settings { jobs: Positive, timeout: Duration, retries: Retries, turn: TurnBytes }
 
 // A job that ends leaves its last output waiting for the reader. Once this many more jobs are busy
 // than may run, no new one starts, or a long list would fill memory.
@@ -64,14 +65,20 @@ fn run_all(entries: [Entry], settings: Settings) -> Bool {
   outcomes.all(succeeded => succeeded)
 }
 
-// Returns whether the line's command succeeded.
+// Returns whether the line's last try succeeded.
 fn run_line(at: Int, entry: Entry, settings: Settings) -> Bool {
   // Tasks may run in any order, and jobs have to start in the list's.
   is_next = line_is_next.derive(at).wait_until(forever, () => Progress.lines_started() == at)
   if not is_next { return false }
   attempt = start(entry, settings) else return false
   Progress.pass_line()
-  finish(attempt, settings.timeout) == 0
+  if finish(attempt, settings.timeout) == 0 { return true }
+  for _ in 0..settings.retries {
+    retry = start(entry, settings) else return false
+    if finish(retry, settings.timeout) == 0 { return true }
+  }
+
+  false
 }
 
 // One try at a line. It has no shell if that couldn't be started.

@@ -73,6 +73,7 @@ test "unless the list and the options are good, nothing starts and no file chang
     ("good -o s --jobs 0", "--jobs"),
     ("good -o s --timeout 0", "--timeout"),
     ("good -o s --timeout 1.5", "--timeout"),
+    ("good -o s --retries -1", "--retries"),
     ("good -o s --turn 0", "--turn"),
     ("good -o s --rate 1", "--rate"),
   )
@@ -127,5 +128,57 @@ test "the longest timeout is as good as none" {
   with_shell(() => {
     define("good", [:sleep(1s)])
     expect run_command("run --timeout {Int.max_value()} -o s", input: "a: good").exit_code == 0
+  })
+}
+
+type Fate = passes | fails_with_3 | hangs
+type Few = Int where 0 <= it <= 3
+type Tries = List<Fate> where it.size <= 3
+type Lines = List<Tries> where it.size <= 5
+
+table Fate.ending(self) -> Str {
+  :passes       => "exit] 0"
+  :fails_with_3 => "exit] 3"
+  :hangs        => "unfinished] no exit frame"
+}
+
+fn Fate.script(self, output: Str) -> Script {
+  Script {
+    steps: [:stdout(output), :sleep(if self is :hangs { 9s } else { 10ms })],
+    code: if self is :fails_with_3 { 3 } else { 0 },
+  }
+}
+
+// Each line has the fates of its first tries, and any later try passes.
+test "each try is a job of its own, and only each line's last decides the exit code" (
+  lines: Lines,
+  more_jobs: Few,
+  retries: Few,
+) {
+  with_shell(() => {
+    var list = "", expected = List<Text>(), succeeds_overall = true
+    for at, fates in lines {
+      list.add("n{at}: line {at}\n")
+      for number in 0..=retries {
+        fate = fates.get(number) else Fate.passes
+        Exec.register_once("/bin/sh", fate.script("try {number}\n"), ["line {at}"])
+        expected.push("n{at} out] try {number}, n{at} {fate.ending()}")
+        if fate is :passes { break }
+        if number == retries { succeeds_overall = false }
+      }
+    }
+
+    ran = run_command(
+      "run -o s --timeout 1 --jobs {1 + more_jobs} --retries {retries}",
+      input: list,
+    )
+    expect ran == CommandResult { exit_code: if succeeds_overall { 0 } else { 4 } }
+    shown = viewed(if expected.any(job => job.contains("unfinished")) { 1 } else { 0 })
+    jobs = List.filled_by(expected.size, at => {
+      shown.filter_map(line => copy line.strip_prefix("[{at + 1} ")).join(", ")
+    })
+
+    expect shown.size == 2 * jobs.size
+    expect (if more_jobs == 0 { jobs } else { jobs.sorted() }) == expected
   })
 }

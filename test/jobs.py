@@ -163,6 +163,22 @@ def a_stopped_job_makes_room_once_its_group_is_empty():
     assert line.startswith("[4 b exit] 0") and 3 <= float(seconds) < 6, seconds
 
 
+def a_job_that_fails_or_times_out_is_tried_again():
+    given = (
+        "flaky: test -e tried || { touch tried; printf 'no luck'; exit 1; }; echo ok\n"
+        "hang: trap 'echo bye; exit 0' TERM; echo waiting; sleep 30 & wait\n"
+    )
+    assert run("run", "--jobs", "1", "--timeout", "1", "--retries", "1", "-o", "s", given=given) == (4, "", "")
+    assert viewed(1) == [
+        "[1 flaky out, no newline] no luck", "[1 flaky exit] 1", "[2 flaky out] ok", "[2 flaky exit] 0",
+        "[3 hang out] waiting", "[3 hang out] bye", "[4 hang out] waiting", "[4 hang out] bye",
+        "[3 hang unfinished] no exit frame", "[4 hang unfinished] no exit frame",
+    ]
+
+    given = "check: test ! -e made && test ! -e refused\nthird try: echo x >> tries; test $(wc -l < tries) -eq 3\n"
+    assert run("run", "--retries", "2", "-o", "s", given=given) == (0, "", "")
+
+
 each_job_has_its_output_and_its_exit_code()
 jobs_share_a_name_and_get_no_input()
 a_bad_line_starts_nothing()
@@ -175,3 +191,4 @@ what_a_job_leaves_in_its_group_is_killed_as_it_ends()
 a_job_that_times_out_has_a_second_to_stop_and_no_exit_code()
 a_blocked_reader_delays_no_timeout_and_costs_no_exit_code()
 a_stopped_job_makes_room_once_its_group_is_empty()
+a_job_that_fails_or_times_out_is_tried_again()
