@@ -79,6 +79,8 @@
   `run` from noticing. While many jobs' output is waiting for the reader, new ones may wait to start.
 - A stopped job ends before its second is up if its output has closed and its group is empty. A
   process that has left the group is never signaled, and loses its output when the job ends.
+- A signal takes a moment to be noticed, a few milliseconds on a busy machine. A job that `run`
+  starts in that time is stopped like the rest.
 - `run` only finds that its reader has gone when it next has something to write.
 - After a signal, output that `run`'s reader hasn't taken in four seconds is lost. A signal that
   comes while the list is being read leaves `-o`'s file alone.

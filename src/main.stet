@@ -119,17 +119,30 @@ fn run_jobs(source: Path?, options: RunOptions) -> u8 {
   target = options.out?.path()
   check_target(source, target, "the list")
   entries = read_list(source)
-  timeout = if options.timeout is some(seconds) { Duration.from_seconds(seconds) } else { forever }
-  settings = runner.Settings {
-    jobs: options.jobs,
-    timeout,
-    retries: options.retries,
-    turn: options.turn,
+  var succeeded = false
+  write_live(target, write => succeeded = write_build(entries, options, write)) catch error {
+    // This write was no print, so `run_and_report` can't tell that it came after `| head`.
+    if target is none and error is io.Error { reason: :closed, .. } { return exit_unread }
+    fail error
   }
 
-  var succeeded = false
-  write_live(target, write => succeeded = runner.run(entries, settings, write))
   if succeeded { 0 } else { exit_failed }
+}
+
+// Returns whether every command succeeded, and the stream is whole.
+fn write_build(entries: [Entry], options: RunOptions, write: fn([u8]) fails io.Error) -> Bool {
+  var stream = List<u8>()
+
+  // The reader sets the pace, so the rate isn't used.
+  var packing = Packer.start(Int.max_value(), options.turn, edit stream)
+  tasks.uncanceled(forever, () => write(replace(edit stream, [])))
+  timeout = if options.timeout is some(seconds) { Duration.from_seconds(seconds) } else { forever }
+  settings = runner.Settings { jobs: options.jobs, timeout, retries: options.retries }
+  succeeded = runner.run(entries, settings, edit packing, write)
+  if is_signaled() { return false }
+  packing.finish(edit stream)
+  write(stream)
+  succeeded
 }
 
 fn read_list(source: Path?) -> List<Entry> {
@@ -143,6 +156,8 @@ fn read_list(source: Path?) -> List<Entry> {
     if parsed is some(entry) { entries.push(entry) }
   }
 
+  // Ctrl-C kills the list's writer too, so the list may have ended because of a signal.
+  if is_signaled() { fail stopped(input) }
   entries
 }
 

@@ -8,12 +8,11 @@ import ./job_list { Entry }
 import ./outbox { Backlog, Job, Outbox }
 import ./packer { Packer }
 import ./shell { Shell }
-import ./turns { TurnBytes }
 
 pub type Positive = Int where it >= 1
 pub type Retries = Int where it >= 0
 
-pub data Settings { jobs: Positive, timeout: Duration, retries: Retries, turn: TurnBytes }
+pub data Settings { jobs: Positive, timeout: Duration, retries: Retries }
 
 // A job that ends leaves its last output waiting for the reader. Once this many more jobs are busy
 // than may run, no new one starts, or a long list would fill memory.
@@ -41,25 +40,33 @@ fn Tally.end_job(edit self, job: Job) {
 fn Tally.lines_started(self) -> Size { @lines }
 fn Tally.jobs_running(self) -> Size { @running.size }
 
-// Returns whether every command succeeded.
-pub fn run(entries: [Entry], settings: Settings, write: fn([u8]) fails io.Error) -> Bool {
-  var stream = List<u8>()
-  var packing = Packer.start(Int.max_value(), settings.turn, edit stream)
-  write(replace(edit stream, []))
+// Sends all that the jobs do, and returns whether every command succeeded. If the task is canceled
+// or a write fails, it first stops the jobs that are running.
+pub fn run(
+  entries: [Entry],
+  settings: Settings,
+  edit packing: Packer,
+  write: fn([u8]) fails io.Error,
+) -> Bool {
+  proved require packing.is_running()
+  claim packing.is_running()
 
-  (_, succeeded) = with Outbox = Backlog.new(), Progress = Tally {}, Looking = Semaphore.new(1) {
-    tasks.all(() => outbox.send(edit packing, write), () => run_all(entries, settings))
+  with Outbox = Backlog.new(), Progress = Tally {}, Looking = Semaphore.new(1) {
+    (_, succeeded) =
+      tasks.all(() => outbox.send(edit packing, write), () => run_all(entries, settings))
+    succeeded
   }
-
-  packing.finish(edit stream)
-  write(stream)
-  succeeded
 }
 
 fn run_all(entries: [Entry], settings: Settings) -> Bool {
   outcomes = tasks.map_index(entries.size, max_tasks: settings.jobs, at => {
     run_line(at, entries[at], settings)
   })
+
+  // These show as unfinished.
+  for at, entry in entries {
+    if at >= Progress.lines_started() { _ = Outbox.open(entry.name) }
+  }
 
   Outbox.close()
   outcomes.all(succeeded => succeeded)

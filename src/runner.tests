@@ -4,6 +4,7 @@ import exec { Script, ScriptStep }
 import server/scenarios {
   CommandResult, read_file, read_file_bytes, run_command, start_command, wait, write_file,
 }
+import unix { SignalKind }
 import ./main
 
 with scenarios
@@ -180,5 +181,85 @@ test "each try is a job of its own, and only each line's last decides the exit c
 
     expect shown.size == 2 * jobs.size
     expect (if more_jobs == 0 { jobs } else { jobs.sorted() }) == expected
+  })
+}
+
+fn each_signal() -> SignalKind { each(SignalKind.int, SignalKind.term, SignalKind.hup) }
+
+test "a signal stops the jobs, starts no more, and leaves a stream with no end mark" {
+  with_shell(() => {
+    define("done", [:stdout("ok\n")])
+    define("hang", [:stdout("waiting"), :sleep(1m)])
+    steps: List<ScriptStep> = [:sleep(1500ms), :stdout("late\n"), :sleep(1m)]
+    Exec.register("/bin/sh", Script { steps, ignores_signals: true }, ["deaf"])
+    list = "a: done\nb: hang\nc: deaf\nd: done\nd: done\n"
+    running = start_command("run --jobs 2 --retries 9 -o s", piped_input: list.bytes)
+    wait(1s)
+    signal = each_signal()
+    running.signal(signal)
+    expect running.wait_for_exit(2s) == Int(signal.exit_code())
+    expect commands_run() == ["done", "hang", "deaf"]
+    expect viewed(3) == [
+      "[1 a out] ok",
+      "[1 a exit] 0",
+      "[3 c out] late",
+      "[2 b out, no newline] waiting",
+      "[2 b unfinished] no exit frame",
+      "[3 c unfinished] no exit frame",
+      "[4 d unfinished] no exit frame",
+      "[5 d unfinished] no exit frame",
+    ]
+  })
+}
+
+test "a signal while the list is being read starts nothing, and leaves the file alone" {
+  with_shell(() => {
+    write_file("s", "old")
+    running = start_command("run -o s")
+    running.type_text("a: make\n")
+    wait(1s)
+    running.signal(:int)
+    if each(false, true) { running.close_input() }
+    expect running.wait_for_exit(1s) == 130
+    expect commands_run().is_empty() and read_file("s") == "old"
+  })
+}
+
+type Instant = Int where 0 <= it <= 150
+
+test "whenever a signal comes, each line is shown, and a whole stream has every exit code" (
+  ms: Instant,
+) {
+  with_shell(() => {
+    define("quick", [:stdout("one\n"), :sleep(20ms), :stderr("two\n")])
+    write_file("list", "a: quick\n".repeat(5))
+    running = start_command("run list --jobs 2 -o s")
+    expect scenarios.becomes_true(1s, () => not commands_run().is_empty())
+    wait(Duration.from_ms(ms))
+    running.signal(:term)
+    exit_code = running.wait_for_exit(2s)
+    shown = run_command("view s")
+    expect (exit_code, shown.exit_code) is (some(143), 3) | (some(143), 0) | (some(0), 0)
+    for job in 1..=5 {
+      whole = "out] one,err] two,exit] 0"
+      lines = shown.stdout.lines().filter_map(line => copy line.strip_prefix("[{job} a ")).join(",")
+      expect lines == whole
+        or (shown.exit_code == 3
+          and lines.strip_suffix("unfinished] no exit frame") is some(start)
+          and whole.starts_with(start))
+    }
+
+    expect not shown.stdout.contains("[6 ")
+  })
+}
+
+test "a reader that leaves stops the jobs, and ends the run quietly" {
+  with_shell(() => {
+    define("talk", [:sleep(2s), :stdout("anyone there?\n"), :sleep(1m)])
+    running = start_command("run --jobs 1 --retries 1", piped_input: "a: talk\nb: talk\n".bytes)
+    wait(1s)
+    running.close_output()
+    expect running.wait_for_exit(3s) == 141 and running.stderr() == ""
+    expect commands_run().size == 1 and Exec.signals == [:term, :kill]
   })
 }
