@@ -5,6 +5,9 @@
   as the ticket says. So `  # old: make` runs `make`, as a job named `# old`.
 - Should time spent waiting for a slow reader count toward `--timeout`? Today it does, so a reader
   that pauses can make a job with a lot of output time out.
+- Is it enough that rule 11 holds for the signals that a Stet program can catch? One that reports a
+  crash, such as SIGSEGV or SIGABRT, acts like SIGKILL: the jobs' shells die, but what they started
+  runs on. Covering those would take a second process to watch `run`.
 
 ## Rules that must always hold
 1. Each channel's bytes come back exactly and in order.
@@ -70,7 +73,10 @@
   `pack -o` can then leave its hidden file, if it was still busy with millions of frames.
 - A signal that comes after `pack` has made the end mark may leave a whole stream, even in `-o`'s
   file. `pack` still ends by the signal.
-- A signal that was ignored when the command started, as under `nohup`, stays ignored.
+- A SIGINT, SIGTERM or SIGHUP that was ignored when the command started, as under `nohup`, stays
+  ignored. So does any other signal, except as the next line says.
+- `run` takes SIGUSR1, SIGALRM and the other rare signals that end a program as it does SIGTERM, even
+  if they were ignored. At SIGQUIT, SIGXCPU or a second Ctrl-C it kills its jobs, and sends no more.
 - `run` refuses a name that isn't UTF-8 or is over 65,000 bytes, and a command with a NUL in it. A
   list with no jobs makes a whole stream, and the code is 0.
 - If the system is out of processes or descriptors, the next job waits while others are running.

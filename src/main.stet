@@ -6,6 +6,7 @@ import io
 import sockets
 import system
 import tasks
+import unix { SignalKind }
 import ./counts
 import ./damage { Damage }
 import ./events { Event }
@@ -72,6 +73,13 @@ const pause = 250ms
 // After a signal, the program has this long to finish. It has to be gone within five seconds.
 const grace = 4s
 
+// By default these would end the program, and leave the processes that its jobs had started. The
+// runtime itself kills those at SIGQUIT and SIGXCPU.
+const other_fatal_signals: List<SignalKind> = SignalKind.all.filter(kind => {
+  kind is :usr1 | :usr2 | :alrm | :vtalrm | :prof | :io | :pwr
+    or kind.number >= SignalKind.rt0.number
+})
+
 data Refusal { message: Text }
 
 fn main() -> u8 {
@@ -108,11 +116,18 @@ fn report(exit_code: u8, message: Str) -> u8 {
 
 fn run(command: Command) -> u8 {
   match command {
-    :run(file, options) => run_jobs(file?.path(), options)
+    :run(file, options) => until_other_signal(() => run_jobs(file?.path(), options))
     :pack(file, options) => pack(file?.path(), options)
     :unpack(file, options) => unpack(file?.path(), options.into.path())
     :view(file, style) => show(file?.path(), style)
   }
+}
+
+// Has the rarer signals cancel `work` too, and then end the program.
+fn until_other_signal<E>(work: fn() -> u8 fails E) -> u8 {
+  sockets.receive_signals(other_fatal_signals, signals => tasks.cancel_when(work, () => {
+    if signals.next() is some(signal) { Signals.exit_with_signal(signal) }
+  }))
 }
 
 fn run_jobs(source: Path?, options: RunOptions) -> u8 {

@@ -131,9 +131,24 @@ def a_job_that_finishes_after_the_signal_gets_no_exit_code_and_makes_no_room():
     assert shown == b"[1 a out] done\n[1 a unfinished] no exit frame\n[2 never unfinished] no exit frame\n"
 
 
+def rarer_signals_leave_nothing_running():
+    for stop in [signal.SIGUSR1, signal.SIGALRM, signal.SIGRTMAX]:
+        with start() as running:
+            running.send_signal(stop)
+            check_ends(running, -stop)
+            check_stopped_view(running.stdout.read())
+
+    for stop in [signal.SIGQUIT, signal.SIGXCPU, signal.SIGUSR2]:
+        with start() as running:
+            shout()
+            running.send_signal(stop)
+            check_ends(running, -stop, seconds=10)
+
+
 a_signal_stops_the_jobs_and_keeps_their_stream()
 a_second_ctrl_c_leaves_nothing_running()
 a_blocked_reader_keeps_nothing_alive()
 a_reader_that_comes_back_after_a_signal_gets_the_last_words()
 a_stream_that_cannot_be_written_stops_the_jobs()
 a_job_that_finishes_after_the_signal_gets_no_exit_code_and_makes_no_room()
+rarer_signals_leave_nothing_running()
