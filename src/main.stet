@@ -123,11 +123,20 @@ fn run(command: Command) -> u8 {
   }
 }
 
-// Has the rarer signals cancel `work` too, and then end the program.
+// Has the rarer signals cancel `work` too, and then end the program. `sockets.receive_signals`
+// would panic where this fails.
 fn until_other_signal<E>(work: fn() -> u8 fails E) -> u8 {
-  sockets.receive_signals(other_fatal_signals, signals => tasks.cancel_when(work, () => {
-    if signals.next() is some(signal) { Signals.exit_with_signal(signal) }
-  }))
+  level = Signals.open_queue(other_fatal_signals)
+    else fail Refusal { message: "signals can't be caught" }
+  exit_code = tasks.cancel_when(work, () => {
+    if Signals.received(level, forever.ms()) is :ok(signal) { Signals.exit_with_signal(signal) }
+  }) catch trouble {
+    _ = Signals.release(level, true)
+    fail trouble
+  }
+
+  _ = Signals.release(level, false)
+  exit_code
 }
 
 fn run_jobs(source: Path?, options: RunOptions) -> u8 {

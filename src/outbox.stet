@@ -93,10 +93,13 @@ pub fn send(edit packing: Packer, write: fn([u8]) fails io.Error) {
         continue
       }
 
-      if not packing.is_busy(job) { Outbox.mark_sent(job) }
+      is_sent = not packing.is_busy(job)
+      if is_sent { Outbox.mark_sent(job) }
       write(stream)
       stream.clear()
-      _ = tasks.yield_now()
+
+      // If the job has more in its pipes, it has to read that now to keep its place in the line.
+      if is_sent { _ = tasks.sleep(0s) } else { _ = tasks.yield_now() }
     },
   )
 }

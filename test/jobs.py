@@ -179,6 +179,21 @@ def a_job_that_fails_or_times_out_is_tried_again():
     assert run("run", "--retries", "2", "-o", "s", given=given) == (0, "", "")
 
 
+def busy_jobs_take_turns():
+    for name, count in [("a", 1700), ("b", 500)]:
+        pathlib.Path(f"{name}.txt").write_text(f"{name * 63}\n" * count)
+    pathlib.Path("turns.jobs").write_text(
+        "a: cat a.txt; touch a.done\nb: until test -e a.done; do sleep 0.02; done; cat b.txt; touch b.done\n"
+    )
+    with subprocess.Popen([PROGRAM, "run", "turns.jobs", "--turn", "64"], stdout=PIPE) as running:
+        deadline = time.monotonic() + 10
+        while not os.path.exists("b.done") and time.monotonic() < deadline:
+            time.sleep(0.05)
+        pathlib.Path("s").write_bytes(running.stdout.read())
+    turns = "".join(line[-1] for line in run("view", "--as-sent", "s")[1].splitlines() if " out] " in line)
+    assert turns.strip("a") == "ba" * 499 + "b", turns
+
+
 each_job_has_its_output_and_its_exit_code()
 jobs_share_a_name_and_get_no_input()
 a_bad_line_starts_nothing()
@@ -192,3 +207,4 @@ a_job_that_times_out_has_a_second_to_stop_and_no_exit_code()
 a_blocked_reader_delays_no_timeout_and_costs_no_exit_code()
 a_stopped_job_makes_room_once_its_group_is_empty()
 a_job_that_fails_or_times_out_is_tried_again()
+busy_jobs_take_turns()
