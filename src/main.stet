@@ -140,6 +140,12 @@ fn until_other_signal<E>(work: fn() -> u8 fails E) -> u8 {
 }
 
 fn run_jobs(source: Path?, options: RunOptions) -> u8 {
+  claim if succeeds and result == 0 { write_build returned true }
+
+  // Nothing starts, and no file is touched, until the whole list has been read.
+  claim before write_live(_, _) { read_list returned _ }
+  claim before write_build(_, _, _) { read_list returned _ }
+
   target = options.out?.path()
   check_target(source, target, "the list")
   entries = read_list(source)
@@ -155,6 +161,11 @@ fn run_jobs(source: Path?, options: RunOptions) -> u8 {
 
 // Returns whether every command succeeded, and the stream is whole.
 fn write_build(entries: [Entry], options: RunOptions, write: fn([u8]) fails io.Error) -> Bool {
+  // There's no end mark unless all output was written, and no signal was noticed after that.
+  claim before is_signaled() { runner.run returned _ }
+  claim before Packer.finish(_, _) { is_signaled returned false }
+  claim if succeeds and result { runner.run returned true and Packer.finish called }
+
   var stream = List<u8>()
 
   // The reader sets the pace, so the rate isn't used.

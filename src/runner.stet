@@ -50,6 +50,7 @@ pub fn run(
 ) -> Bool {
   proved require packing.is_running()
   claim packing.is_running()
+  claim if succeeds and result { run_all(entries) returned true }
 
   with Outbox = Backlog.new(), Progress = Tally {}, Looking = Semaphore.new(1) {
     (_, succeeded) =
@@ -59,6 +60,10 @@ pub fn run(
 }
 
 fn run_all(entries: [Entry], settings: Settings) -> Bool {
+  claim if result {
+    every at in 0..entries.size { run_line(at, entries[at]) returned true }
+  }
+
   outcomes = tasks.map_index(entries.size, max_tasks: settings.jobs, at => {
     run_line(at, entries[at], settings)
   })
@@ -74,6 +79,12 @@ fn run_all(entries: [Entry], settings: Settings) -> Bool {
 
 // Returns whether the line's last try succeeded.
 fn run_line(at: Int, entry: Entry, settings: Settings) -> Bool {
+  claim result == (last finish returned some(0))
+
+  // Only a failure is tried again, and no more often than was asked.
+  claim before start(_, _) { finish never returned some(0) }
+  claim start.calls.size <= 1 + settings.retries
+
   // Tasks may run in any order, and jobs have to start in the list's.
   is_next = line_is_next.derive(at).wait_until(forever, () => Progress.lines_started() == at)
   if not is_next { return false }
@@ -122,6 +133,13 @@ fn start_when_able(command: [u8]) -> Shell {
 
 // Returns the job's exit code, if it ended by itself.
 fn finish(take attempt: Attempt, timeout: Duration) -> Int? {
+  claim result is none or Shell.finish returned result
+
+  // An exit frame has the shell's own code, and comes after all of its output.
+  claim before Outbox.add(_, activity) {
+    if activity is :exited(code) { Shell.finish returned some(code) }
+  }
+
   Attempt { job, shell } = take attempt
   code = match take shell {
     some(running) => running.finish(job, timeout)

@@ -56,6 +56,19 @@ fn withheld_variables() -> List<exec.EnvVar> {
 // Puts all of the job's output in the outbox, and kills what's left of its group. Returns its exit
 // code if it ended by itself. At the timeout, or if the task is canceled, the job is stopped.
 pub fn Shell.finish(take self, job: Job, timeout: Duration) -> Int? {
+  // However the job ends, its whole group is killed, while its number is still the job's.
+  claim Exec.signal(_, :kill, true) called
+  claim before exec.wait_for_end(_) { Exec.signal(_, :kill, true) called }
+
+  // A job that was stopped has no exit code. Any that has one had ended, with no output to come.
+  claim result is none or Exec.signal(_, :term, _) never called
+  claim result is none or Shell.follow returned true or Shell.has_ended_unnoticed returned true
+  claim if result is some(code) {
+    any exec.wait_for_end(_) returned status {
+      status == :exited(code) or (status is :killed(signal) and code == 128 + signal)
+    }
+  }
+
   has_ended = tasks.limit_waits(timeout, () => @follow(job)) or @has_ended_unnoticed(job)
   tasks.uncanceled(forever, () => {
     if not has_ended { @ask_to_stop(job) }
@@ -68,6 +81,8 @@ pub fn Shell.finish(take self, job: Job, timeout: Duration) -> Int? {
 
 // A job can end while its last output is waiting for a slow reader.
 fn Shell.has_ended_unnoticed(edit self, job: Job) -> Bool {
+  claim if result { @open.is_empty() and Exec.has_ended returned true }
+
   if not Exec.has_ended(@child) { return false }
   @drain(job)
   @open.is_empty()
@@ -91,6 +106,10 @@ fn exit_code(status: exec.StopResult) -> Int? {
 
 // Passes output on until the job ends. Returns false if that was cut short.
 fn Shell.follow(edit self, job: Job) -> Bool {
+  claim if result {
+    @open.is_empty() and Exec.wait_without_reaping returned :exited
+  }
+
   loop {
     for _ in 0..reads_ahead {
       if @open.is_empty() { return Exec.wait_without_reaping(@child) is :exited }
