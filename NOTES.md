@@ -80,11 +80,14 @@
 - `run` refuses a name that isn't UTF-8 or is over 65,000 bytes, and a command with a NUL in it. A
   list with no jobs makes a whole stream, and the code is 0.
 - If the system is out of processes or descriptors, the next job waits while others are running.
-  Any other try that can't start is an unfinished job, and `run` says why on its own standard error.
+  Any other try that can't start is an unfinished job and a failure, and `run` says why on its own
+  standard error.
 - A job that had ended by its timeout or a signal keeps its exit code, even if a slow reader had kept
   `run` from noticing. While many jobs' output is waiting for the reader, new ones may wait to start.
-- A stopped job ends before its second is up if its output has closed and its group is empty. A
-  process that has left the group is never signaled, and loses its output when the job ends.
+- A stopped job ends before its second is up if its output has closed and /proc shows that its group
+  is empty. A process that has left the group is never signaled, and loses its output when the job
+  ends.
+- A job can't use the terminal. One that asks for a password there is paused until it's stopped.
 - A signal takes a moment to be noticed, a few milliseconds on a busy machine. A job that `run`
   starts in that time is stopped like the rest.
 - `run` only finds that its reader has gone when it next has something to write.

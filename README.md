@@ -21,10 +21,25 @@ Build it with `stet release -o out/jobmux`. Then:
     2 lint: exit 1
     3 test: unfinished
 
+    $ printf 'greet: echo hello\nhang: sleep 60\n' | out/jobmux run --timeout 1 | out/jobmux view
+    [1 greet out] hello
+    [1 greet exit] 0
+    [2 hang unfinished] no exit frame
+
 ## Commands
 
 Each reads standard input if it's given no file, or `-`.
 
+- **`run [LIST] [-o STREAM] [--jobs N] [--timeout SECONDS] [--retries N] [--turn BYTES]`** runs a
+  list of commands, and writes their stream as they go. Each line is `NAME: COMMAND`, split at the
+  first `: `. Blank lines, and lines that begin with `#`, are skipped. Commands start in the list's
+  order, up to `--jobs` at once (4), each as `/bin/sh -c COMMAND` with an empty input and a process
+  group of its own. Busy jobs take turns as in `pack`, and a slow reader makes them wait.
+  - A job ends when its shell has exited and its output and error have closed. What's left in its
+    group is then killed. A shell that dies of a signal exits with 128 plus its number.
+  - A job that hasn't ended after `--timeout` seconds is stopped: its group gets SIGTERM, and SIGKILL
+    a second later. Its output is kept, and it shows as unfinished.
+  - A job that fails or times out is tried again as a new job, up to `--retries` more times (0).
 - **`pack [SAMPLES] [-o STREAM] [--rate BYTES] [--turn BYTES]`** plays the samples against a pipe
   that carries `--rate` bytes of output a millisecond (1000), without really waiting. Jobs with
   output still to send take turns of up to `--turn` bytes (1024). If the samples are piped in and the
@@ -40,15 +55,18 @@ Each reads standard input if it's given no file, or `-`.
 
 | Exit code | Meaning |
 |-|-|
-| 0 | Done. For `unpack` and `view`, the stream is whole and every job has an exit code, whatever it is. |
+| 0 | Done. For `run`, every line's last try exited with 0. For `unpack` and `view`, the stream is whole and every job has an exit code, whatever it is. |
 | 1 | The stream is whole, but a job is unfinished. |
-| 2 | A bad option or sample, or a file that can't be read or written. |
+| 2 | A bad option, sample or line of a list, or a file that can't be read or written. |
 | 3 | The stream is cut short, damaged or in the old format. All that came before that point is still shown or saved. |
+| 4 | `run` wrote a whole stream, but a line's last try didn't exit with 0. |
 
 At SIGINT, SIGTERM or SIGHUP, `view` and `unpack` finish as if the stream were cut after the last
 whole frame that they'd read. `pack` sends what's waiting with no end mark, or leaves the file that
-`-o` names alone. Each then ends by that signal. If its output is blocked, it ends anyway, within
-five seconds or at a second Ctrl-C.
+`-o` names alone. `run` stops its jobs as at a timeout, sends what they wrote, adds an unfinished job
+for each line that never started, and keeps `-o`'s file, with no end mark. Each then ends by that
+signal. If its output is blocked, it ends anyway, within five seconds or at a second Ctrl-C. `run`
+also stops its jobs if the stream can't be written.
 
 ## Samples
 
@@ -96,8 +114,8 @@ NOTES.md lists the other kinds of damage. The old format, `JMX1`, is refused wit
 
 **Proved,** for any samples, rate and turn size, any runner's stream, and however its bytes arrive:
 
-- **No panics.** No stream, sample or option makes the program panic, short of a count of bytes,
-  lines or events passing 2^56. It can still run out of memory, and isn't proved to end.
+- **No panics.** No stream, sample, list or option makes the program panic, short of a count of
+  bytes, lines, events or milliseconds passing 2^56. It can still run out of memory, and isn't proved to end.
 - **The round trip** (src/round_trip.stet). A packed stream is never refused. Once it's all read,
   each channel has exactly its samples' bytes, in order, and each job has its own exit code or none.
   If it's cut anywhere, it doesn't count as whole, and each channel has only the start of its bytes.
@@ -122,6 +140,16 @@ NOTES.md lists the other kinds of damage. The old format, `JMX1`, is refused wit
 - **Turns.** A turn goes to the job at the front of the line. When it's over, that job waits behind
   all the others, so it never has two turns running while another waits. When the turns are taken,
   that each is as full as it can be, and that the stream has them in that order, is only tested.
+- **Running commands.** Nothing starts until the whole list has been read. `run` concludes with 0
+  only if each line's last try ended with 0 and it made the end mark, which it does only after it has
+  looked for a signal and found none. A line isn't tried again after a success, or more often than
+  `--retries` allows. A job is given an exit code only if its shell had exited, `run` had stopped
+  reading both of its pipes, and it wasn't sent SIGTERM, and the code is the shell's own. Whenever
+  `run` finishes with a job that it started, it has sent SIGKILL to its group. The proof stops at the
+  calls to the system. So it's only tested that nothing is then left running, or after `run` is cut
+  off, as by a second Ctrl-C. So are reading the list, reading each pipe to its end and passing its
+  bytes to the stream, the order and number of jobs at once, that a failure is tried again, all
+  timing, and the limit on memory.
 - **The view.** Lines come in the order in which they were finished, or with `--as-sent` in which
   they arrived, each as soon as all earlier events are in. The lines under a channel's label, before
   they're escaped and lose a CR, are exactly its bytes. A label has its own job's id and name, no
@@ -150,4 +178,7 @@ pauses at any byte, and with signals. Other tests cover the options, failing rea
 runs at once, and a file that appears in the folder midway. Scripts check the format against a
 second implementation, change files under a running `unpack`, try to make `pack` write over its
 samples, pause real pipes, send real signals to commands that are waiting, working or blocked, and
-run 30 MB of binary output and 2,000 jobs at once through the built program.
+run 30 MB of binary output and 2,000 jobs at once through the built program. `run` is tried on
+simulated shells, with generated failures, timeouts and retries, and a signal at any moment. Scripts
+give it real commands that ignore SIGTERM, leave processes behind or flood a blocked reader, and end
+it by signals, a closed pipe and a file that can't grow.
