@@ -1,18 +1,15 @@
 # Notes
 
 ## Open questions about the spec
-- Should an indented `#` begin a comment in `run`'s list? Today only one in the first column does,
-  as the ticket says. So `  # old: make` runs `make`, as a job named `# old`.
-- Should time spent waiting for a slow reader count toward `--timeout`? Today it does, so a reader
-  that pauses can make a job with a lot of output time out.
-- Is it enough that rule 11 holds for the signals that a Stet program can catch? One that reports a
-  crash, such as SIGSEGV or SIGABRT, acts like SIGKILL: the jobs' shells die, but what they started
-  runs on. Covering those would take a second process to watch `run`.
+- What should `view --failed` show of a job that has no exit frame, such as one that timed out? The
+  ticket leaves out every job without a failing exit code, but rule 3 says that such a job is always
+  shown as unfinished. Today it gets its `unfinished` line, and its output is left out. That output
+  may say why the build hung, so should it be shown too?
 
 ## Rules that must always hold
 1. Each channel's bytes come back exactly and in order.
 2. A reused channel number never joins two jobs' output or their half-finished lines.
-3. A job whose exit frame is missing is always shown as unfinished.
+3. A job whose exit frame is missing is always shown as unfinished, even by `view --failed`.
 4. No job gets a second turn while another is still waiting for its first. That's counted from when
    the wait began, which is never before its sample arrived, and includes a turn that was under way.
 5. The combined view shows whole lines, each under its own job's label, in the order in which they
@@ -22,10 +19,14 @@
 8. Whichever frames a runner drops, no job is shown or saved with another's output or exit code.
 9. A pause or a signal never changes or repeats a byte of any channel, and a pause loses none.
 10. A run that I interrupt never passes for a whole one.
-11. However `run` ends, short of SIGKILL, nothing is left running in any job's process group.
+11. However `run` ends, short of SIGKILL or a signal that reports a crash, such as SIGSEGV or
+    SIGABRT, nothing is left running in any job's process group.
 12. A job that `run` started has an exit frame only if it ended by itself, and only after all of its
     output.
 13. `run` exits with 0 only if every listed command succeeded.
+14. `view --failed` shows every line of every job whose exit code isn't 0, exactly as the full view
+    does and in the same order.
+15. `view --failed` shows nothing of a job that exited with 0.
 
 ## Other rules that a user would notice
 - The samples and the stream are this program's own formats. It reads no existing runner's.
@@ -58,6 +59,8 @@
   output, and with its own exit code.
 - A half line is shown when its channel closes, or else at the end of the view, with the last time
   that the view reached.
+- `view --failed` prints nothing until the stream ends or a signal comes. It holds a job's output in
+  memory until then, or until the job's exit frame arrives with 0, even if that overtook a backlog.
 - The view drops the CR of a CR LF, unless it's `--raw`. Names are always escaped.
 - A file's name keeps the first 100 bytes of its job's, with `_` for anything but a letter, a digit,
   `-` or `.`.
@@ -77,6 +80,7 @@
   ignored. So does any other signal, except as the next line says.
 - `run` takes SIGUSR1, SIGALRM and the other rare signals that end a program as it does SIGTERM, even
   if they were ignored. At SIGQUIT, SIGXCPU or a second Ctrl-C it kills its jobs, and sends no more.
+- In `run`'s list, only spaces and tabs may come before the `#` that begins a comment.
 - `run` refuses a name that isn't UTF-8 or is over 65,000 bytes, and a command with a NUL in it. A
   list with no jobs makes a whole stream, and the code is 0.
 - If the system is out of processes or descriptors, the next job waits while others are running.
