@@ -32,9 +32,10 @@ Each reads standard input if it's given no file, or `-`.
 
 - **`run [LIST] [-o STREAM] [--jobs N] [--timeout SECONDS] [--retries N] [--turn BYTES]`** runs a
   list of commands, and writes their stream as they go. Each line is `NAME: COMMAND`, split at the
-  first `: `. Blank lines, and lines that begin with `#`, are skipped. Commands start in the list's
-  order, up to `--jobs` at once (4), each as `/bin/sh -c COMMAND` with an empty input and a process
-  group of its own. Busy jobs take turns as in `pack`, and a slow reader makes them wait.
+  first `: `. Blank lines are skipped, and so are lines that begin with `#`, after any spaces or
+  tabs. Commands start in the list's order, up to `--jobs` at once (4), each as `/bin/sh -c COMMAND`
+  with an empty input and a process group of its own. Busy jobs take turns as in `pack`, and a slow
+  reader makes them wait.
   - A job ends when its shell has exited and its output and error have closed. What's left in its
     group is then killed. A shell that dies of a signal exits with 128 plus its number.
   - A job that hasn't ended after `--timeout` seconds is stopped: its group gets SIGTERM, and SIGKILL

@@ -5,9 +5,11 @@ pub data Entry { name: JobName, command: List<u8> }
 
 pub data InvalidEntry { reason: Text }
 
+const indent = ascii_set(" \t")
+
 // Returns none for a blank line or a comment.
 pub fn parse(line: [u8]) -> Entry? {
-  if line.trim().is_empty() or line.starts_with("#") { return none }
+  if line.trim().is_empty() or line.get(line.skip(0, indent)) == '#' { return none }
   (before, some(after)) = line.cut_bytes(": ")
     else fail InvalidEntry { reason: "expected NAME: COMMAND" }
   text = before.trim().utf8() else fail InvalidEntry { reason: "the name isn't UTF-8" }

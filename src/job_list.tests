@@ -4,11 +4,16 @@ test "a line is split at the first colon that a space follows, and both parts ar
   expect parse("cc: make") == entry("cc", "make")
   expect parse("test:unit: echo 'a: b' # why") == entry("test:unit", "echo 'a: b' # why")
   expect parse(" \tthird try :  \tmake \t") == entry("third try", "make")
-  expect parse(" #1: :") == entry("#1", ":")
+  expect parse(" step #1: :") == entry("step #1", ":")
 }
 
 test "blank lines and comments are skipped" {
   expect parse(each("", " \t", "#", "# cc: make")) is none
+}
+
+test "a comment may be indented by spaces and tabs, and by nothing else" {
+  expect parse(each("  # old: make", "\t# a note", " \t #", " #1: :")) is none
+  expect parse("\r# old: make") == entry("# old", "make")
 }
 
 test "a line needs a name and a command" {
