@@ -39,7 +39,8 @@ Each reads standard input if it's given no file, or `-`.
   - A job ends when its shell has exited and its output and error have closed. What's left in its
     group is then killed. A shell that dies of a signal exits with 128 plus its number.
   - A job that hasn't ended after `--timeout` seconds is stopped: its group gets SIGTERM, and SIGKILL
-    a second later. Its output is kept, and it shows as unfinished.
+    a second later. Its output is kept, and it shows as unfinished. Time that it spends waiting for
+    a slow reader counts toward the timeout. To avoid that, write the stream to a file with `-o`.
   - A job that fails or times out is tried again as a new job, up to `--retries` more times (0).
 - **`pack [SAMPLES] [-o STREAM] [--rate BYTES] [--turn BYTES]`** plays the samples against a pipe
   that carries `--rate` bytes of output a millisecond (1000), without really waiting. Jobs with
@@ -67,7 +68,8 @@ whole frame that they'd read. `pack` sends what's waiting with no end mark, or l
 `-o` names alone. `run` stops its jobs as at a timeout, sends what they wrote, adds an unfinished job
 for each line that never started, and keeps `-o`'s file, with no end mark. Each then ends by that
 signal. If its output is blocked, it ends anyway, within five seconds or at a second Ctrl-C. `run`
-also stops its jobs if the stream can't be written.
+also stops its jobs if the stream can't be written. At SIGKILL, or a signal that reports a crash,
+such as SIGSEGV or SIGABRT, the jobs' shells die with `run`, but what they started may run on.
 
 ## Samples
 
