@@ -50,10 +50,14 @@ Each reads standard input if it's given no file, or `-`.
   files, or the view without `--as-sent`. Samples in a file always pack to the same bytes.
 - **`unpack [STREAM] --into FOLDER`** writes `ID-NAME.out`, `.err` and `.exit` for each job, into a
   new or empty folder. The `.exit` file holds the exit code, or the word `unfinished`.
-- **`view [STREAM] [--times] [--raw] [--as-sent]`** prints labeled lines in the order in which they
-  were finished, however the stream was packed, and then the unfinished jobs. `--as-sent` keeps the
-  pipe's order instead, so that no line waits behind another job's backlog. Control characters and
-  invalid UTF-8 are shown as `\x1b` and so on, unless you give `--raw`.
+- **`view [STREAM] [--times] [--raw] [--as-sent] [--failed]`** prints labeled lines in the order in
+  which they were finished, however the stream was packed, and then the unfinished jobs. `--as-sent`
+  keeps the pipe's order instead, so that no line waits behind another job's backlog. Control
+  characters and invalid UTF-8 are shown as `\x1b` and so on, unless you give `--raw`.
+  - `--failed` waits for the stream's end, and shows only the jobs with an exit code other than 0,
+    just as the full view does. Each try is its own job. A job with no exit frame, such as one that
+    timed out, still gets its `unfinished` line, but its output is left out. The exit code and
+    error messages are the same as without the option.
 
 | Exit code | Meaning |
 |-|-|

@@ -200,6 +200,91 @@ test "--as-sent shows a small job's line between a big one's, on a slow pipe" wi
   })
 }
 
+const broken_build: List<Str> = [
+  `{"at": 0, "job": "compile", "out": "a.c\nb.c\nc.c\n"}`,
+  `{"at": 1, "job": "lint", "out": "fine\n"}`,
+  `{"at": 2, "job": "test", "err": "\u001b[31mno\r\n"}`,
+  `{"at": 3, "job": "lint", "exit": 0}`,
+  `{"at": 4, "job": "test", "out": "half"}`,
+  `{"at": 5, "job": "test", "exit": -9}`,
+  `{"at": 6, "job": "lint", "exit": 1}`,
+  `{"at": 7, "job": "docs", "err": "warning"}`,
+  `{"at": 8, "job": "docs", "exit": 0}`,
+  `{"at": 1500, "job": "compile", "err": "error\n"}`,
+  `{"at": 1500, "job": "compile", "exit": 2}`,
+]
+
+test "--failed shows just the jobs that failed, in any style" with scenarios {
+  with_tool(() => {
+    write_file("s", packed(broken_build.join("\n"), "--rate 1 --turn 4"))
+    expect run_command("view --failed s") == printed(0, [
+      "[1 compile out] a.c",
+      "[1 compile out] b.c",
+      "[1 compile out] c.c",
+      `[3 test err] \x1b[31mno`,
+      "[3 test out, no newline] half",
+      "[3 test exit] -9",
+      "[4 lint exit] 1",
+      "[1 compile err] error",
+      "[1 compile exit] 2",
+    ])
+    expect run_command("view s --failed --times --raw") == printed(0, [
+      "   0.000 [1 compile out] a.c",
+      "   0.000 [1 compile out] b.c",
+      "   0.000 [1 compile out] c.c",
+      "   0.002 [3 test err] \u{1b}[31mno\r",
+      "   0.005 [3 test out, no newline] half",
+      "   0.005 [3 test exit] -9",
+      "   0.006 [4 lint exit] 1",
+      "   1.500 [1 compile err] error",
+      "   1.500 [1 compile exit] 2",
+    ])
+    expect run_command("view --as-sent --failed s") == printed(0, [
+      "[1 compile out] a.c",
+      "[1 compile out] b.c",
+      "[4 lint exit] 1",
+      "[1 compile out] c.c",
+      `[3 test err] \x1b[31mno`,
+      "[3 test out, no newline] half",
+      "[3 test exit] -9",
+      "[1 compile err] error",
+      "[1 compile exit] 2",
+    ])
+  })
+}
+
+test "--failed still names a job that has no exit frame, but leaves out its output" with scenarios {
+  with_tool(() => {
+    expect run_command("view --failed --times", input: packed(build)) == printed(1, [
+      "   0.005 [2 lint err] util.c:7: unused variable",
+      "   0.045 [2 lint out, no newline] 1 problem",
+      "   0.045 [2 lint exit] 1",
+      "   1.250 [3 test unfinished] no exit frame",
+    ])
+  })
+}
+
+test "--failed goes by a job's one exit code, even for output that follows it" with scenarios {
+  sent: List<Sent> = [
+    (0, opens(1, :out, "good")),
+    (1, opens(1, :exit, "good")),
+    (1, :exit(0)),
+    (0, writes("late\nhalf")),
+    (0, opens(2, :out, "bad")),
+    (1, opens(2, :exit, "bad")),
+    (1, :exit(1)),
+    (0, writes("late\nhalf")),
+  ]
+
+  // A second exit frame is damage, so it can't hide a failure.
+  second_exit: List<Sent> = each([], [(1, :exit(0))], [(1, opens(2, :exit, "bad")), (1, :exit(0))])
+  with_tool(() => {
+    shown = run_command("view --failed", input: stream_of(sent + second_exit))
+    expect shown.stdout == "[2 bad exit] 1\n[2 bad out] late\n[2 bad out, no newline] half\n"
+    expect shown.exit_code == if second_exit.is_empty() { 0 } else { 3 }
+  })
+}
+
 test "half lines on a reused number stay apart, even if it was never closed" with scenarios {
   stream = stream_of([
     (0, opens(1, :out, "cc")),
@@ -667,12 +752,19 @@ fn files_in(folder: Str) -> Map<Text, List<u8>> {
 
 // Expects every way of reading `stream` to give just what the model makes of `trusted`.
 fn expect_read_as(edit rng: Rng, stream: [u8], trusted: [Event], exit_code: Int, stderr: Str) {
-  for flags in 0..8 {
-    style = Style { times: (flags & 1) != 0, raw: (flags & 2) != 0, as_sent: (flags & 4) != 0 }
+  for flags in 0..16 {
+    style = Style {
+      times: (flags & 1) != 0,
+      raw: (flags & 2) != 0,
+      as_sent: (flags & 4) != 0,
+      failed: (flags & 8) != 0,
+    }
+
     var arguments = "view"
     if style.times { arguments.add(" --times") }
     if style.raw { arguments.add(" --raw") }
     if style.as_sent { arguments.add(" --as-sent") }
+    if style.failed { arguments.add(" --failed") }
     expect trickled(edit rng, arguments, stream)
       == (exit_code, stream_model.shown(trusted, style), stderr)
   }
@@ -733,9 +825,10 @@ test "a signal at any byte finishes the view and the files with the whole frames
     .filled_by(sent.size, at => other_runner.end_of(sent[..=at]))
     .count(end => end <= given.size)
   trusted = seen_in(sent[..count])
-  style = Style { times: true, raw: false, as_sent: each(false, true) }
+  style = Style { times: true, raw: false, as_sent: each(false, true), failed: each(false, true) }
   scenarios.run(main, autostart: false, () => {
-    flags = if style.as_sent { "--times --as-sent" } else { "--times" }
+    var flags = if style.as_sent { "--times --as-sent" } else { "--times" }
+    if style.failed { flags.add(" --failed") }
     expect interrupted(edit rng, "view {flags}", given) == stream_model.shown(trusted, style)
     expect interrupted(edit rng, "unpack --into logs", given) == stream_model.summary(trusted).bytes
     expect files_in("logs") == stream_model.files(trusted)

@@ -7,11 +7,13 @@ import ./lines { Lines }
 import ./roster { Job, Roster, lacks_exit }
 import ./rows { half_line_after, half_row, rows_for, shows_unfinished, text_of }
 import ./screen { Label, Row, Screen, Style }
+import ./sieve { Sieve }
 import ./timeline { Timeline }
 
 pub type View {
   screen: Screen,
   timeline: Timeline = Timeline.new(),
+  sieve: Sieve,  // With `failed`, events wait here and not in the timeline.
   lines: Lines = Lines.new(),
   now_ms: Size = 0,  // The time of the last event that was shown.
   pub readonly arrived: ProofOnly<List<Event>> = proof_only([]),  // All that `add` has been given.
@@ -41,7 +43,7 @@ spec fn View.keeps_order(self) -> Bool {
 pub fn View.new(style: Style) -> View {
   claim result.is_up_to_date() and result.arrived.size == 0
 
-  View { screen: Screen.new(style) }
+  View { screen: Screen.new(style), sieve: Sieve.new(style.as_sent) }
 }
 
 // Prints the lines that are ready, now that `event` has arrived.
@@ -52,6 +54,7 @@ pub fn View.add<E>(edit self, take event: Event, jobs: Roster, print: fn([u8]) f
   claim if succeeds { @is_up_to_date() and @arrived == old @arrived + [event] }
 
   @arrived = proof_only(@arrived + [event])
+  if @screen.style.failed { return @sieve.add(event) }
   if @screen.style.as_sent { return @show(event, jobs, print) }
   @timeline.add(event)
   while @timeline.next() is some(next) {
@@ -93,7 +96,7 @@ pub fn View.finish<E>(edit self, jobs: Roster, print: fn([u8]) fails E) {
     }
   }
 
-  rest = @timeline.take_rest()
+  rest = if @screen.style.failed { @sieve.take_failed(jobs) } else { @timeline.take_rest() }
   prove if @screen.style.as_sent and rest.first() is some(event) {
     (@timeline.released + rest).has(event)
   }
@@ -118,6 +121,8 @@ pub fn View.finish<E>(edit self, jobs: Roster, print: fn([u8]) fails E) {
     history.has_no_output(jobs.events, channel)
   }
 
+  // The last lines have the time that the full view reached, even in a job that was left out.
+  if @screen.style.failed { @now_ms = @sieve.last_stamp.ms }
   @show_half_lines(jobs, print)
   @name_unfinished(jobs, print)
 }

@@ -18,8 +18,8 @@ def run(*arguments, given="", **options):
     return done.returncode, done.stdout.decode(), done.stderr.decode()
 
 
-def viewed(exit_code):
-    code, shown, _ = run("view", "s")
+def viewed(exit_code, *options):
+    code, shown, _ = run("view", *options, "s")
     assert code == exit_code, (code, shown)
     return shown.splitlines()
 
@@ -179,6 +179,23 @@ def a_job_that_fails_or_times_out_is_tried_again():
     assert run("run", "--retries", "2", "-o", "s", given=given) == (0, "", "")
 
 
+def only_the_tries_that_failed_are_shown():
+    given = (
+        "noisy: seq 5000\n"
+        "flaky: test -e once || { touch once; printf 'no luck'; exit 1; }; echo ok\n"
+        "broken: echo 'FAIL: net' >&2; exit 3\n"
+    )
+    assert run("run", "--jobs", "1", "--retries", "1", "-o", "s", given=given) == (4, "", "")
+    assert viewed(0, "--failed") == [
+        "[2 flaky out, no newline] no luck", "[2 flaky exit] 1",
+        "[4 broken err] FAIL: net", "[4 broken exit] 3", "[5 broken err] FAIL: net", "[5 broken exit] 3",
+    ]
+
+    given = "  # old: exit 1\n\t# a note\nstep #1: echo warning >&2\n  build: printf done\n"
+    assert run("run", "-o", "s", given=given) == (0, "", "")
+    assert run("view", "--failed", "s") == (0, "", "")
+
+
 def busy_jobs_take_turns():
     for name, count in [("a", 1700), ("b", 500)]:
         pathlib.Path(f"{name}.txt").write_text(f"{name * 63}\n" * count)
@@ -207,4 +224,5 @@ a_job_that_times_out_has_a_second_to_stop_and_no_exit_code()
 a_blocked_reader_delays_no_timeout_and_costs_no_exit_code()
 a_stopped_job_makes_room_once_its_group_is_empty()
 a_job_that_fails_or_times_out_is_tried_again()
+only_the_tries_that_failed_are_shown()
 busy_jobs_take_turns()

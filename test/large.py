@@ -32,6 +32,18 @@ def a_binary_burst_comes_back_and_lets_a_quiet_job_through():
     assert pathlib.Path("burst/1-loud.out").read_bytes() == burst
 
 
+def a_failed_job_is_picked_out_from_all_that_overtook_it():
+    jobs = range(2, 2001)
+    samples = [{"at": 0, "job": "bad", "out": "".join(f"{line}\n" for line in range(500_000))}]
+    samples += [{"at": 1, "job": f"j{job}", "out": "fine\n" * 300} for job in jobs]
+    samples += [{"at": 2, "job": f"j{job}", "exit": 0} for job in jobs]
+    stream = pack(samples + [{"at": 3, "job": "bad", "exit": 1}], "--turn", "64")
+
+    lines = [f"[1 bad out] {line}" for line in range(500_000)] + ["[1 bad exit] 1"]
+    for style in [[], ["--as-sent"]]:
+        assert run("view", "--failed", *style, given=stream).decode().splitlines() == lines
+
+
 def more_jobs_run_at_once_than_files_can_be_open():
     jobs, rounds = range(1, 2001), range(100)
     samples = [{"at": at, "job": f"j{job}", "out": f"{job}.{at}\n"} for at in rounds for job in jobs]
@@ -51,4 +63,5 @@ def more_jobs_run_at_once_than_files_can_be_open():
 
 
 a_binary_burst_comes_back_and_lets_a_quiet_job_through()
+a_failed_job_is_picked_out_from_all_that_overtook_it()
 more_jobs_run_at_once_than_files_can_be_open()
