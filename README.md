@@ -164,6 +164,13 @@ NOTES.md lists the other kinds of damage. The old format, `JMX1`, is refused wit
   through. A job is shown as unfinished just when its exit frame is missing, however the stream
   ends. The proof stops at the one call that prints a line. The digits of `--times`, and the order
   and times of the half lines and unfinished jobs at the end, are only tested.
+- **`--failed`.** All of that holds of each job that failed, except that its lines wait for the
+  stream's end. They're the full view's, with the same labels and times and in the same order, though
+  for the half lines at the end, the order and times are again only tested. No line is about a job
+  that exited with 0, and once that exit frame has been handed to the view, it holds none of the
+  job's output. An unfinished job is still named, and has none of its output shown. The proof takes a
+  job to have failed if it has an exit frame and none that says 0. That a second exit frame is
+  refused is only tested, as is that the error messages are the same as without the option.
 - **The files.** Each channel's new bytes are appended to its own file, once and in order. Each
   job's `.exit` file is made saying `unfinished`, and is only replaced by that job's exit code,
   after the output before it has been written. The summary is built to say the same of each job. No

@@ -2,7 +2,7 @@
 import ./counts
 import ./escape { escaped_from }
 import ./events { Channel, Event, JobId }
-import ./history { has_order, is_in_order, output_of }
+import ./history { has_exit, has_failed, has_order, is_in_order, of_failed_jobs, output_of }
 import ./lines { Lines }
 import ./roster { Job, Roster, lacks_exit }
 import ./rows { half_line_after, half_row, rows_for, shows_unfinished, text_of }
@@ -32,12 +32,22 @@ spec fn View.has_printed(self) -> Bool {
 }
 
 spec fn View.keeps_order(self) -> Bool {
-  if @screen.style.as_sent {
+  if @screen.style.failed {
+    @shown.size == 0
+      and @sieve.is_sound()
+      and @sieve.given == @arrived
+      and @sieve.as_sent == @screen.style.as_sent
+  } else if @screen.style.as_sent {
     @shown == @arrived and every event: Event { not @timeline.has(event) }
   } else {
     @shown == @timeline.released
       and every event: Event { @timeline.has(event) == @arrived.has(event) }
   }
+}
+
+// The job's output is to be shown, given all that has arrived.
+spec fn View.chooses(self, job: JobId) -> Bool {
+  not @screen.style.failed or has_failed(@arrived, job)
 }
 
 pub fn View.new(style: Style) -> View {
@@ -61,6 +71,7 @@ pub fn View.add<E>(edit self, take event: Event, jobs: Roster, print: fn([u8]) f
     invariant @keeps_order()
       and @has_printed()
       and not @screen.style.as_sent
+      and not @screen.style.failed
       and @arrived == old @arrived + [old event]
 
     @show(next, jobs, print)
@@ -73,10 +84,17 @@ pub fn View.finish<E>(edit self, jobs: Roster, print: fn([u8]) fails E) {
   proved require @is_up_to_date() and @arrived == jobs.events
   claim never panics
 
-  // Every event is shown once, in the order of writing, or for `as_sent`, of arriving.
-  claim if succeeds and @screen.style.as_sent { @shown == jobs.events }
+  // Every event of a chosen job is shown once, in the order of writing, or for `as_sent`, of
+  // arriving.
+  claim if succeeds and @screen.style.as_sent {
+    @shown
+      == if @screen.style.failed { of_failed_jobs(jobs.events, jobs.events) } else { jobs.events }
+  }
+
   claim if succeeds and not @screen.style.as_sent {
-    is_in_order(@shown) and every event: Event { @shown.has(event) == jobs.events.has(event) }
+    is_in_order(@shown) and every event: Event {
+      @shown.has(event) == (jobs.events.has(event) and @chooses(event.channel.job))
+    }
   }
 
   // Their rows come first, and after those, only half lines and unfinished jobs.
@@ -85,8 +103,14 @@ pub fn View.finish<E>(edit self, jobs: Roster, print: fn([u8]) fails E) {
   // The rows under a channel's label are exactly that channel's bytes.
   claim if succeeds {
     every channel: Channel {
-      text_of(@screen.rows, channel) == output_of(jobs.events, channel)
+      text_of(@screen.rows, channel)
+        == if @chooses(channel.job) { output_of(jobs.events, channel) } else { [] }
     }
+  }
+
+  // With `failed`, no row of any kind is about a job that exited with 0.
+  claim if succeeds and @screen.style.failed {
+    every row in @screen.rows { not has_exit(jobs.events, row.label.job, 0) }
   }
 
   // A job is called unfinished if its exit frame is missing, and only then.
@@ -97,7 +121,7 @@ pub fn View.finish<E>(edit self, jobs: Roster, print: fn([u8]) fails E) {
   }
 
   rest = if @screen.style.failed { @sieve.take_failed(jobs) } else { @timeline.take_rest() }
-  prove if @screen.style.as_sent and rest.first() is some(event) {
+  prove if @screen.style.as_sent and not @screen.style.failed and rest.first() is some(event) {
     (@timeline.released + rest).has(event)
   }
 
@@ -109,10 +133,17 @@ pub fn View.finish<E>(edit self, jobs: Roster, print: fn([u8]) fails E) {
 
   proof rows.are_plain_lines(@shown)
   prove every channel: Channel {
-    text_of(@screen.rows, channel) + @lines.held(channel) == output_of(jobs.events, channel)
+    text_of(@screen.rows, channel) + @lines.held(channel)
+      == if @chooses(channel.job) { output_of(jobs.events, channel) } else { [] }
   } by {
     rows.keeps_every_byte(@shown, channel)
-    if not @screen.style.as_sent { history.sorting_keeps_output(jobs.events, @shown, channel) }
+    if not @chooses(channel.job) {
+      history.has_no_output(@shown, channel)
+    } else if @screen.style.as_sent {
+      history.choosing_keeps_output(jobs.events, jobs.events, channel)
+    } else {
+      history.sorting_keeps_output(jobs.events, @shown, channel)
+    }
   }
 
   prove every channel: Channel {
@@ -121,9 +152,13 @@ pub fn View.finish<E>(edit self, jobs: Roster, print: fn([u8]) fails E) {
     history.has_no_output(jobs.events, channel)
   }
 
+  prove every row in @screen.rows { @chooses(row.label.job) } by { rows.come_from_events(@shown) }
+  prove every channel: Channel { @chooses(channel.job) or @lines.held(channel).size == 0 }
+
   // The last lines have the time that the full view reached, even in a job that was left out.
   if @screen.style.failed { @now_ms = @sieve.last_stamp.ms }
   @show_half_lines(jobs, print)
+  prove every row in @screen.rows { @chooses(row.label.job) }
   @name_unfinished(jobs, print)
 }
 
@@ -144,7 +179,10 @@ spec fn View.only_let_go(self, before: View) -> Bool {
   @is_like(before)
     and @shown == before.shown
     and before.screen.rows.is_prefix_of(@screen.rows)
-    and (every row in @screen.rows[before.screen.rows.size..] { row.label.kind is :half_line(_) })
+    and (every row in @screen.rows[before.screen.rows.size..] {
+      row.label.kind is :half_line(role)
+        and before.lines.held(Channel { job: row.label.job, role }).size > 0
+    })
     and every channel: Channel {
       text_of(@screen.rows, channel) + @lines.held(channel)
           == text_of(before.screen.rows, channel) + before.lines.held(channel)
@@ -175,6 +213,10 @@ fn View.show_half_lines<E>(edit self, jobs: Roster, print: fn([u8]) fails E) {
 fn View.name_unfinished<E>(edit self, jobs: Roster, print: fn([u8]) fails E) {
   claim @is_like(old self) and @shown == old @shown
   claim if succeeds { is_continued(old @screen.rows, @screen.rows) }
+  claim if succeeds {
+    every row in @screen.rows[old @screen.rows.size..] { lacks_exit(jobs.events, row.label.job) }
+  }
+
   claim if succeeds {
     every channel: Channel {
       text_of(@screen.rows, channel) == text_of(old @screen.rows, channel)

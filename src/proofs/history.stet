@@ -52,7 +52,10 @@ proof fn ignores_other_jobs(events: [Event], channel: Channel) {
 // Since a job's orders go up, sorting by order leaves each channel's bytes as they were.
 pub proof fn sorting_keeps_output(arrived: [Event], sorted: [Event], channel: Channel) {
   require keeps_jobs_in_order(arrived) and is_in_order(sorted)
-  require every event: Event { sorted.has(event) == arrived.has(event) }
+  require every event: Event {
+    event.channel.job != channel.job or sorted.has(event) == arrived.has(event)
+  }
+
   claim output_of(sorted, channel) == output_of(arrived, channel)
 
   job = channel.job
@@ -62,6 +65,16 @@ pub proof fn sorting_keeps_output(arrived: [Event], sorted: [Event], channel: Ch
     (a, b) => a.stamp.order < b.stamp.order,
   )
   ignores_other_jobs(arrived, channel)
+}
+
+pub proof fn choosing_keeps_output(events: [Event], all: [Event], channel: Channel) {
+  claim if has_failed(all, channel.job) {
+    output_of(of_failed_jobs(events, all), channel) == output_of(events, channel)
+  }
+
+  if events.size > 0 {
+    choosing_keeps_output(events[..events.size - 1], all, channel)
+  }
 }
 
 pub proof fn has_no_output(events: [Event], channel: Channel) {

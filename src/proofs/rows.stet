@@ -36,3 +36,36 @@ pub proof fn are_plain_lines(shown: [Event]) {
 
   if shown.size > 0 { are_plain_lines(shown[..shown.size - 1]) }
 }
+
+// Leaving out the other jobs' events changes nothing in a failed job's rows: they're the full
+// view's, with the same labels and times, and in the same order.
+pub proof fn failed_rows_are_unchanged(shown: [Event], all: [Event]) {
+  claim rows_for(of_failed_jobs(shown, all))
+    == rows_for(shown).filter(row => has_failed(all, row.label.job))
+  claim every channel: Channel {
+    half_line_after(of_failed_jobs(shown, all), channel)
+      == if has_failed(all, channel.job) { half_line_after(shown, channel) } else { [] }
+  }
+
+  if shown.last() is some(last) {
+    earlier = shown[..shown.size - 1]
+    failed_rows_are_unchanged(earlier, all)
+    added = rows_at(last, half_line_after(earlier, last.channel))
+    prove every row in added { row.label.job == last.channel.job }
+    if has_failed(all, last.channel.job) {
+      prove of_failed_jobs(shown, all) == of_failed_jobs(earlier, all) + [last]
+      filter_all(added, row => has_failed(all, row.label.job))
+    } else {
+      prove of_failed_jobs(shown, all) == of_failed_jobs(earlier, all)
+      filter_none(added, row => has_failed(all, row.label.job))
+    }
+  }
+}
+
+pub proof fn come_from_events(shown: [Event]) {
+  claim every row in rows_for(shown) {
+    any event in shown { event.channel.job == row.label.job }
+  }
+
+  if shown.size > 0 { come_from_events(shown[..shown.size - 1]) }
+}
