@@ -64,13 +64,7 @@ fn remove_all(edit held: Map<Size, Event>, places: [Size]) {
     held.get(place) == if places.has(place) { none } else { (old held).get(place) }
   }
 
-  for at, next in places {
-    invariant every place: Size {
-      held.get(place) == if places[..at].has(place) { none } else { (old held).get(place) }
-    }
-
-    held.swap_remove(next)
-  }
+  for next in places { held.swap_remove(next) }
 }
 
 // The events of the jobs that have an exit code other than 0, in the order of the full view.

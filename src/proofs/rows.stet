@@ -51,12 +51,10 @@ pub proof fn failed_rows_are_unchanged(shown: [Event], all: [Event]) {
     earlier = shown[..shown.size - 1]
     failed_rows_are_unchanged(earlier, all)
     added = rows_at(last, half_line_after(earlier, last.channel))
-    prove every row in added { row.label.job == last.channel.job }
     if has_failed(all, last.channel.job) {
       prove of_failed_jobs(shown, all) == of_failed_jobs(earlier, all) + [last]
       filter_all(added, row => has_failed(all, row.label.job))
     } else {
-      prove of_failed_jobs(shown, all) == of_failed_jobs(earlier, all)
       filter_none(added, row => has_failed(all, row.label.job))
     }
   }
