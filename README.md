@@ -36,6 +36,10 @@ Each reads standard input if it's given no file, or `-`.
   tabs. Commands start in the list's order, up to `--jobs` at once (4), each as `/bin/sh -c COMMAND`
   with an empty input and a process group of its own. Busy jobs take turns as in `pack`, and a slow
   reader makes them wait.
+  - Output is ordered and timed as `run` reads it. Each channel keeps its own order, but lines that
+    were written close together on different channels can change places, even within one job. With a
+    slow reader, so can lines that were seconds apart. To keep a job's output and errors in order,
+    begin its command with `exec 2>&1;`.
   - A job ends when its shell has exited and its output and error have closed. What's left in its
     group is then killed. A shell that dies of a signal exits with 128 plus its number.
   - A job that hasn't ended after `--timeout` seconds is stopped: its group gets SIGTERM, and SIGKILL
@@ -119,70 +123,72 @@ NOTES.md lists the other kinds of damage. The old format, `JMX1`, is refused wit
 
 ## What's proved, and what's tested
 
-**Proved,** for any samples, rate and turn size, any runner's stream, and however its bytes arrive:
+The proofs hold for any samples, rate and turn size, any runner's stream, and however its bytes
+arrive. They share three limits:
 
-- **No panics.** No stream, sample, list or option makes the program panic, short of a count of
-  bytes, lines, events or milliseconds passing 2^56. It can still run out of memory, and isn't proved to end.
-- **The round trip** (src/round_trip.stet). A packed stream is never refused. Once it's all read,
-  each channel has exactly its samples' bytes, in order, and each job has its own exit code or none.
-  If it's cut anywhere, it doesn't count as whole, and each channel has only the start of its bytes.
-  The proof runs from parsed samples to the bytes that `pack` is to write, and from the bytes that
-  were read to events. Parsing samples, and the loop that hands them on and writes the stream, are
-  only tested.
-- **Reused numbers.** A frame goes to the channel that it names, and is refused unless that channel
-  last opened its number and hasn't closed it. The packer never gives two open channels one number.
-  Whichever frames a runner drops, each event that's passed on is one that it sent, with its own job
-  and channel.
-- **Damage.** `view` and `unpack` conclude with 0 or 1 only if the input was the header, frames with
-  the right checksums, the end mark and nothing more, with no order repeated or left out, and none
-  of the other faults that NOTES.md lists. It's 0 only if every job has an exit code too. Checksums
-  are checked at run time, and catch accidents, not forgery. Which fault is reported, and at which
-  byte, is only tested.
-- **Pauses and signals.** The round trip holds wherever `pack` sends what's waiting. It makes an end
-  mark only if reading its samples didn't fail, and it then looked for a signal and found none. Once
-  `view` or `unpack` has noticed a signal, it finishes as after any other ending. Timing a pause,
-  keeping a sample that had partly arrived, noticing a signal, removing the hidden file and ending
-  by the signal in time are only tested, as is that pauses leave the order of the unfinished jobs,
-  their half lines and the summary alone.
-- **Turns.** A turn goes to the job at the front of the line. When it's over, that job waits behind
-  all the others, so it never has two turns running while another waits. When the turns are taken,
-  that each is as full as it can be, and that the stream has them in that order, is only tested.
-- **Running commands.** Nothing starts until the whole list has been read. `run` concludes with 0
-  only if each line's last try ended with 0 and it made the end mark, which it does only after it has
-  looked for a signal and found none. A line isn't tried again after a success, or more often than
-  `--retries` allows. A job is given an exit code only if its shell had exited, `run` had stopped
-  reading both of its pipes, and it wasn't sent SIGTERM, and the code is the shell's own. Whenever
-  `run` finishes with a job that it started, it has sent SIGKILL to its group. The proof stops at the
-  calls to the system. So it's only tested that nothing is then left running, or after `run` is cut
-  off, as by a second Ctrl-C. So are reading the list, reading each pipe to its end and passing its
-  bytes to the stream, the order and number of jobs at once, that a failure is tried again, all
-  timing, and the limit on memory.
-- **The view.** Lines come in the order in which they were finished, or with `--as-sent` in which
-  they arrived, each as soon as all earlier events are in. The lines under a channel's label, before
-  they're escaped and lose a CR, are exactly its bytes. A label has its own job's id and name, no
-  name or output can break a line in two, and without `--raw` no ASCII control byte but a tab gets
-  through. A job is shown as unfinished just when its exit frame is missing, however the stream
-  ends. The proof stops at the one call that prints a line. The digits of `--times`, and the order
-  and times of the half lines and unfinished jobs at the end, are only tested.
-- **`--failed`.** All of that holds of each job that failed, except that its lines wait for the
-  stream's end. They're the full view's, with the same labels and times and in the same order, though
-  for the half lines at the end, the order and times are again only tested. No line is about a job
-  that exited with 0, and once that exit frame has been handed to the view, it holds none of the
-  job's output. An unfinished job is still named, and has none of its output shown. The proof takes a
-  job to have failed if it has an exit frame and none that says 0. That a second exit frame is
-  refused is only tested, as is that the error messages are the same as without the option.
-- **The files.** Each channel's new bytes are appended to its own file, once and in order. Each
-  job's `.exit` file is made saying `unfinished`, and is only replaced by that job's exit code,
-  after the output before it has been written. The summary is built to say the same of each job. No
-  two channels share a file name, and none has a slash or is `.` or `..`. The folder was empty once
-  it was locked, and no file is made or replaced in any other way. Before each later write, a file
-  is checked for having been replaced or changed in size, or an `.exit` file for what it says. A
-  change between the check and the write isn't noticed. The proof stops at the calls that write, so
-  what they leave on the disk is only tested, as are remembering each file's size and identity,
-  printing the summary and how a job's name is simplified.
+- They stop at the calls that read, print, write files, and start or signal processes. What those
+  calls really do is only tested, as is all timing.
+- That all output is shown or saved is proved only when no write fails.
+- Choosing the command, giving it its options, and passing on its exit code are only tested.
 
-That all output is shown or saved is proved of a run in which no write fails. Choosing the command,
-giving it its options, and passing its exit code on from `main` are only tested.
+**Proved:**
+
+- **No panics.** No stream, sample, list or option makes the program panic, short of a count passing
+  2^56. It can still run out of memory, and isn't proved to end.
+- **The round trip** (src/round_trip.stet). A packed stream is never refused, wherever `pack` paused.
+  Once it's all read, each channel has exactly its samples' bytes, in order, and each job has its own
+  exit code or none. If it's cut anywhere, it doesn't count as whole, and each channel has only the
+  start of its bytes.
+  - Only tested: parsing the samples, and the loop that hands them on and writes the stream.
+- **Reused numbers.** No two open channels are given the same number. A frame is refused unless its
+  own channel last opened its number and hasn't closed it. So whichever frames a runner drops, no job
+  gets another's output or exit code.
+- **Damage.** `view` and `unpack` exit with 0 or 1 only if the stream has its header, the right
+  checksums, its end mark with nothing after it, and none of the damage that NOTES.md lists. They
+  exit with 0 only if every job has an exit code too. Checksums catch accidents, not forgery.
+  - Only tested: refusing a frame that has the right checksum but a malformed body, and which fault
+    is reported, at which byte.
+- **Signals.** `pack` and `run` check for a signal after their last output, and make no end mark if
+  they find one. Nor does `pack` if reading its samples failed. When `view` or `unpack` notices a
+  signal, it still shows or saves what it has received.
+  - Only tested: noticing a signal, ending by it, and removing the hidden file that `pack -o` was
+    writing.
+- **Turns.** A turn goes to the job at the front of the line, which then waits behind all the others.
+  So no job has two turns in a row while another waits.
+  - Only tested: when turns are taken, that each is as full as it can be, and that the stream has
+    them in that order.
+- **Running commands.** Nothing starts until the whole list has been read. `run` exits with 0 only if
+  each line's last try did, and the stream has its end mark. A line isn't tried again after a success,
+  or more often than `--retries` allows. A job's exit code is its shell's own. It gets one only after
+  the shell has exited and `run` has stopped reading its output, and never if `run` sent it SIGTERM.
+  The code that waits for a job always sends SIGKILL to its group before it returns.
+  - Only tested: that every job reaches that code, and that nothing is left running in its group.
+    So are reading the list, getting all of a job's output into the stream, the order and number of
+    jobs at once, that a failure is tried again, and the limit on memory.
+- **The view.** The lines under a channel's label are exactly its bytes, apart from escapes and the
+  CR of a CR LF. They come in the order that the stream recorded, as soon as all earlier frames are
+  in, or with `--as-sent`, as they arrive. For `pack`, the recorded order is the samples'. For `run`,
+  it's the order of reading, which isn't always the order of writing. A label has its own job's id
+  and name, and no name or output can break a line in two. Without `--raw`, no ASCII control byte but
+  a tab gets through. A job is shown as unfinished if its exit frame is missing, and only then.
+  - Only tested: the digits of `--times`, and the order and times of the half lines and unfinished
+    jobs at the end of the view.
+- **`--failed`.** A failed job's lines are the full view's, with the same labels, times and order.
+  Nothing is shown of a job that exited with 0, and the view lets go of its output when it gets that
+  exit frame. An unfinished job is named, and its output is left out.
+  - Only tested: the same things as for the full view, that the error messages don't change, and
+    that a job's second exit frame is refused.
+- **The files.** `unpack` locks the folder and finds it empty before it writes. Each channel's bytes
+  go to its own file, once and in order, and no file name leads out of the folder. An `.exit` file
+  says `unfinished` until the output before the exit frame has been written, and then gets its own
+  job's code. No other file is replaced. Before each write to a file that it made, `unpack` checks
+  that it's the same file with the same size, or that an `.exit` file still says `unfinished`. A
+  change between the check and the write isn't noticed. The summary has each job's own exit code.
+  - Only tested: remembering each file's size and identity, printing the summary, and how a job's
+    name is simplified.
+
+It's also only tested that a pause in piped samples keeps a sample that had partly arrived, and
+doesn't reorder the summary or the end of the view.
 
 **Tested.** Generated builds, and generated streams from another runner, are compared with plain
 models, through `unpack` and every style of `view`. Those streams take numbers over, write after an
