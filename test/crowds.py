@@ -1,0 +1,65 @@
+#!/usr/bin/env python3
+"""Has $PROGRAM's `run` start thousands of jobs at once, and checks that nothing else has to wait for that."""
+import os
+import pathlib
+import signal
+import subprocess
+import time
+
+PROGRAM = os.environ["PROGRAM"]
+PIPE = subprocess.PIPE
+
+
+def wait_until(is_so):
+    deadline = time.monotonic() + 60
+    while not is_so():
+        assert time.monotonic() < deadline
+        time.sleep(0.005)
+
+
+# This script may itself have been started with SIGINT ignored.
+def start(lines, *options):
+    pathlib.Path("list").write_text("".join(f"{line}\n" for line in lines))
+    words = [PROGRAM, "run", "list", "--jobs", str(len(lines)), *options]
+    heed_ctrl_c = lambda: signal.signal(signal.SIGINT, signal.SIG_DFL)
+    return subprocess.Popen(words, stdout=PIPE, stderr=PIPE, preexec_fn=heed_ctrl_c)
+
+
+def viewed(exit_code):
+    shown = subprocess.run([PROGRAM, "view", "s"], capture_output=True, text=True, timeout=60)
+    assert shown.returncode == exit_code, shown.stderr
+    return shown.stdout.splitlines()
+
+
+def nothing_more_starts_after_a_signal():
+    for count, stop in [(500, signal.SIGINT), (5000, signal.SIGINT), (5000, signal.SIGUSR1)]:
+        marks = f"marks-{count}-{stop.name}"
+        os.mkdir(marks)
+        with start([f"q: echo hi; : > {marks}/$$; sleep 9"] * count, "-o", "s") as running:
+            wait_until(lambda: len(os.listdir(marks)) >= 20)
+
+            # The pause lets those that have started be counted.
+            running.send_signal(signal.SIGSTOP)
+            time.sleep(0.3)
+            before = len(os.listdir(marks))
+            running.send_signal(stop)
+            running.send_signal(signal.SIGCONT)
+            assert running.wait(5) == -stop
+
+        after = len(os.listdir(marks))
+        assert after <= before + 100, (before, after)
+        shown = viewed(3)
+        assert after <= sum(line.endswith("out] hi") for line in shown) <= before + 100
+        assert shown[-count:] == [f"[{job} q unfinished] no exit frame" for job in range(1, count + 1)]
+
+
+def a_timeout_takes_effect_while_others_start():
+    lines = ["slow: sleep 2; echo late", "prompt: sleep 0.2; exit 3"] + ["q: true"] * 5000
+    with start(lines, "--timeout", "1", "-o", "s") as running:
+        assert running.wait(60) == 4
+    others = [line for line in viewed(1) if not line.endswith(" q exit] 0")]
+    assert others == ["[2 prompt exit] 3", "[1 slow unfinished] no exit frame"], others
+
+
+nothing_more_starts_after_a_signal()
+a_timeout_takes_effect_while_others_start()
