@@ -27,6 +27,7 @@
 14. `view --failed` shows every line of every job whose exit code isn't 0, exactly as the full view
     does and in the same order.
 15. `view --failed` shows nothing of a job that exited with 0.
+16. However many jobs are starting, a signal or a timeout takes effect on time.
 
 ## Other rules that a user would notice
 - The samples and the stream are this program's own formats. It reads no existing runner's.

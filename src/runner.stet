@@ -1,6 +1,7 @@
 // Runs a list of commands, each in a task of its own, while one more task writes their stream.
 import io
 import semaphore { Semaphore }
+import system { FsError }
 import tasks
 import ./counts
 import ./groups { Looking }
@@ -22,6 +23,7 @@ const line_is_next = tasks.Notify.new()  // Each line has its own, which is deri
 const job_ended = tasks.Notify.new()
 
 shared port Progress = Tally { pass_line, start_job, end_job, lines_started, jobs_running }
+shared port Starting = Semaphore
 
 type Tally { lines: Size = 0, running: Set<Job> = Set() }
 
@@ -52,7 +54,10 @@ pub fn run(
   claim packing.is_running()
   claim if succeeds and result { run_all(entries) returned true }
 
-  with Outbox = Backlog.new(), Progress = Tally {}, Looking = Semaphore.new(1) {
+  with Outbox = Backlog.new(),
+      Progress = Tally {},
+      Looking = Semaphore.new(1),
+      Starting = Semaphore.new(1) {
     (_, succeeded) =
       tasks.all(() => outbox.send(edit packing, write), () => run_all(entries, settings))
     succeeded
@@ -108,7 +113,7 @@ fn start(entry: Entry, settings: Settings) -> Attempt? {
     return none
   }
 
-  shell = start_when_able(entry.command) catch reason {
+  shell = start_in_turn(entry.command) catch reason {
     if reason is :canceled { return none }
     io.print_error("jobmux: {entry.name} couldn't start: {reason}")
     return Attempt { job: Outbox.open(entry.name), shell: none }
@@ -117,6 +122,17 @@ fn start(entry: Entry, settings: Settings) -> Attempt? {
   job = Outbox.open(entry.name)
   Progress.start_job(job)
   Attempt { job, shell }
+}
+
+// Starting a shell holds up every task. So only one task at a time is ready to do it, and that one
+// first lets the others run. Otherwise a signal or a timeout would wait behind thousands of starts.
+fn start_in_turn(command: [u8]) -> Shell {
+  semaphore.with_permit(Starting, () => {
+    if tasks.sleep(0s) is not :woke { fail FsError.canceled }
+    start_when_able(command)
+  }) catch tasks.CancelReason(_) {
+    fail FsError.canceled
+  }
 }
 
 // If the system is out of processes or descriptors, it has some again when another job ends.
