@@ -21,6 +21,7 @@ const busy_beyond_running = 16
 
 const line_is_next = tasks.Notify.new()  // Each line has its own, which is derived from this.
 const job_ended = tasks.Notify.new()
+const all_ended = tasks.Notify.new()
 
 shared port Progress = Tally { pass_line, start_job, end_job, lines_started, jobs_running }
 shared port Starting = Semaphore
@@ -37,6 +38,7 @@ fn Tally.start_job(edit self, job: Job) { @running.add(job) }
 fn Tally.end_job(edit self, job: Job) {
   @running.swap_remove(job)
   job_ended.wake_all()
+  if @running.is_empty() { all_ended.wake_all() }
 }
 
 fn Tally.lines_started(self) -> Size { @lines }
@@ -164,5 +166,15 @@ fn finish(take attempt: Attempt, timeout: Duration) -> Int? {
 
   Outbox.add(job, if code is some(number) { :exited(number) } else { :lost })
   Progress.end_job(job)
+  if tasks.is_canceled() { outlast_other_jobs() }
   code
+}
+
+// As a task ends, the runtime looks through every child that's still running. With thousands being
+// stopped at once, that would use up the time for finishing the stream.
+fn outlast_other_jobs() {
+  _ = tasks.uncanceled(
+    forever,
+    () => all_ended.wait_until(forever, () => Progress.jobs_running() == 0),
+  )
 }
