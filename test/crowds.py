@@ -61,5 +61,20 @@ def a_timeout_takes_effect_while_others_start():
     assert others == ["[2 prompt exit] 3", "[1 slow unfinished] no exit frame"], others
 
 
+def output_is_not_held_up_while_others_start():
+    ticking = "clock: until test -e enough; do date +%s.%N; sleep 0.1; done"
+    lines = [ticking] + ["q: echo x; sleep 0.2; echo y"] * 3000 + ["last: touch enough"]
+    delays = []
+    with start(lines) as running, subprocess.Popen([PROGRAM, "view"], stdin=running.stdout, stdout=PIPE) as viewer:
+        for line in viewer.stdout:
+            if line.startswith(b"[1 clock out]"):
+                delays.append(time.time() - float(line.split()[-1]))
+    assert (running.returncode, viewer.returncode) == (0, 0)
+
+    # On a busy machine, `date`, `view` or this script may hold up the odd line.
+    assert sum(delay > 0.25 for delay in delays) <= len(delays) // 10, delays
+
+
 nothing_more_starts_after_a_signal()
 a_timeout_takes_effect_while_others_start()
+output_is_not_held_up_while_others_start()
