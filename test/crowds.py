@@ -61,9 +61,10 @@ def a_timeout_takes_effect_while_others_start():
     assert others == ["[2 prompt exit] 3", "[1 slow unfinished] no exit frame"], others
 
 
-def output_is_not_held_up_while_others_start():
+def check_output_is_prompt(crowd):
+    pathlib.Path("enough").unlink(missing_ok=True)
     ticking = "clock: until test -e enough; do date +%s.%N; sleep 0.1; done"
-    lines = [ticking] + ["q: echo x; sleep 0.2; echo y"] * 3000 + ["last: touch enough"]
+    lines = [ticking, *crowd, "last: touch enough"]
     delays = []
     with start(lines) as running, subprocess.Popen([PROGRAM, "view"], stdin=running.stdout, stdout=PIPE) as viewer:
         for line in viewer.stdout:
@@ -72,7 +73,13 @@ def output_is_not_held_up_while_others_start():
     assert (running.returncode, viewer.returncode) == (0, 0)
 
     # On a busy machine, `date`, `view` or this script may hold up the odd line.
-    assert sum(delay > 0.25 for delay in delays) <= len(delays) // 10, delays
+    assert sum(delay > 0.25 for delay in delays) <= len(delays) // 10, (crowd[0], delays)
+
+
+# A job of six lines has to wait for the stream, and one of two doesn't.
+def output_is_not_held_up_while_others_start():
+    check_output_is_prompt(["q: echo x; sleep 0.2; echo y"] * 3000)
+    check_output_is_prompt(["q: for line in 1 2 3 4 5 6; do echo $line; sleep 0.05; done"] * 1000)
 
 
 nothing_more_starts_after_a_signal()
