@@ -82,7 +82,7 @@ pub fn send(edit packing: Packer, write: fn([u8]) fails io.Error) {
   proved require packing.is_running()
   claim packing.is_running()
 
-  var stream = List<u8>()
+  var stream = List<u8>(), was_sent = false
   tasks.uncanceled(
     forever,
     () => loop {
@@ -98,8 +98,10 @@ pub fn send(edit packing: Packer, write: fn([u8]) fails io.Error) {
       write(stream)
       stream.clear()
 
-      // If the job has more in its pipes, it has to read that now to keep its place in the line.
-      if is_sent { _ = tasks.sleep(0s) } else { _ = tasks.yield_now() }
+      // A job that has left the line may have more in its pipes, and has to read that to stay ahead
+      // of one that's still busy. Waiting after every job would send less than new ones can write.
+      if was_sent and not is_sent { _ = tasks.sleep(0s) } else { _ = tasks.yield_now() }
+      was_sent = is_sent
     },
   )
 }
