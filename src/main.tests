@@ -253,13 +253,56 @@ test "--failed shows just the jobs that failed, in any style" with scenarios {
   })
 }
 
-test "--failed still names a job that has no exit frame, but leaves out its output" with scenarios {
+test "--failed shows what a job with no exit frame wrote" with scenarios {
   with_tool(() => {
     expect run_command("view --failed --times", input: packed(build)) == printed(1, [
       "   0.005 [2 lint err] util.c:7: unused variable",
       "   0.045 [2 lint out, no newline] 1 problem",
       "   0.045 [2 lint exit] 1",
+      "   0.060 [3 test out] running 3 tests",
+      "   1.250 [3 test out, no newline] test_parse ... ",
       "   1.250 [3 test unfinished] no exit frame",
+    ])
+  })
+}
+
+test "--failed shows lost and hung jobs among the failed ones, in either order" with scenarios {
+  given = [
+    `{"at": 0, "job": "build", "out": "a.c\nb.c\nc.c\n"}`,
+    `{"at": 1, "job": "lint", "out": "fine\n"}`,
+    `{"at": 2, "job": "net", "err": "no\nretry"}`,
+    `{"at": 3, "job": "lint", "exit": 0}`,
+    `{"at": 4, "job": "net", "lost": true}`,
+    `{"at": 900, "job": "net", "out": "ok\n"}`,
+    `{"at": 901, "job": "net", "exit": 0}`,
+    `{"at": 1000, "job": "docs", "exit": 1}`,
+    `{"at": 1200, "job": "build", "out": "linking ... "}`,
+    `{"at": 1500, "job": "tidy", "exit": 0}`,
+  ]
+
+  with_tool(() => {
+    write_file("s", packed(given.join("\n"), "--rate 1 --turn 4"))
+    expect run_command("view --failed --times s") == printed(1, [
+      "   0.000 [1 build out] a.c",
+      "   0.000 [1 build out] b.c",
+      "   0.000 [1 build out] c.c",
+      "   0.002 [3 net err] no",
+      "   0.004 [3 net err, no newline] retry",
+      "   1.000 [5 docs exit] 1",
+      "   1.500 [1 build out, no newline] linking ... ",
+      "   1.500 [1 build unfinished] no exit frame",
+      "   1.500 [3 net unfinished] no exit frame",
+    ])
+    expect run_command("view --failed --as-sent s") == printed(1, [
+      "[1 build out] a.c",
+      "[3 net err] no",
+      "[1 build out] b.c",
+      "[3 net err, no newline] retry",
+      "[1 build out] c.c",
+      "[5 docs exit] 1",
+      "[1 build out, no newline] linking ... ",
+      "[1 build unfinished] no exit frame",
+      "[3 net unfinished] no exit frame",
     ])
   })
 }

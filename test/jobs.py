@@ -196,6 +196,19 @@ def only_the_tries_that_failed_are_shown():
     assert run("view", "--failed", "s") == (0, "", "")
 
 
+def the_last_words_of_a_job_that_hung_are_shown_with_the_failures():
+    given = (
+        "good: echo fine\n"
+        "test: echo 'FAIL: net' >&2; printf 'waiting for lock'; sleep 9\n"
+        "last: echo oops; exit 3\n"
+    )
+    assert run("run", "--jobs", "1", "--timeout", "1", "-o", "s", given=given) == (4, "", "")
+    assert viewed(1, "--failed") == [
+        "[2 test err] FAIL: net", "[2 test out, no newline] waiting for lock",
+        "[3 last out] oops", "[3 last exit] 3", "[2 test unfinished] no exit frame",
+    ]
+
+
 def busy_jobs_take_turns():
     for name, count in [("a", 1700), ("b", 500)]:
         pathlib.Path(f"{name}.txt").write_text(f"{name * 63}\n" * count)
@@ -225,4 +238,5 @@ a_blocked_reader_delays_no_timeout_and_costs_no_exit_code()
 a_stopped_job_makes_room_once_its_group_is_empty()
 a_job_that_fails_or_times_out_is_tried_again()
 only_the_tries_that_failed_are_shown()
+the_last_words_of_a_job_that_hung_are_shown_with_the_failures()
 busy_jobs_take_turns()
