@@ -1,10 +1,7 @@
 # Notes
 
 ## Open questions about the spec
-- What should `view --failed` show of a job that has no exit frame, such as one that timed out? The
-  ticket leaves out every job without a failing exit code, but rule 3 says that such a job is always
-  shown as unfinished. Today it gets its `unfinished` line, and its output is left out. That output
-  may say why the build hung, so should it be shown too?
+None.
 
 ## Rules that must always hold
 1. Each channel's bytes come back exactly and in order.
@@ -24,8 +21,8 @@
 12. A job that `run` started has an exit frame only if it ended by itself, and only after all of its
     output.
 13. `run` exits with 0 only if every listed command succeeded.
-14. `view --failed` shows every line of every job whose exit code isn't 0, exactly as the full view
-    does and in the same order.
+14. `view --failed` shows every line of every job that didn't exit with 0, finished or not, exactly
+    as the full view does and in the same order.
 15. `view --failed` shows nothing of a job that exited with 0.
 16. However many jobs are starting, a signal or a timeout takes effect on time.
 

@@ -24,11 +24,8 @@ pub spec fn has_exit(events: [Event], job: JobId, code: Int) -> Bool {
   any event in events { is_exit_of(event, job, code) }
 }
 
-// The job has an exit frame, and none that says 0.
-pub spec fn has_failed(events: [Event], job: JobId) -> Bool {
-  (any event in events { event.channel.job == job and event.action is :exit(_) })
-    and not has_exit(events, job, 0)
-}
+// An unfinished job counts too.
+pub spec fn has_failed(events: [Event], job: JobId) -> Bool { not has_exit(events, job, 0) }
 
 // Those of `some_events` whose jobs fail in `all`.
 pub spec fn of_failed_jobs(some_events: [Event], all: [Event]) -> [Event] {

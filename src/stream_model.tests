@@ -142,8 +142,7 @@ fn Screen.print_half(edit self, channel: Channel, line: [u8]) {
 
 fn Screen.print(edit self, id: JobId, what: Str, text: [u8]) {
   job = @jobs.first_where(each => each.id == id) else panic("it has been mentioned")
-  has_failed = job.exit_code is some(code) and code != 0
-  if @style.failed and not has_failed and what != "unfinished" { return }
+  if @style.failed and job.exit_code == 0 { return }
 
   digits = @ms.zero_pad(4)
   seconds = "{digits[..digits.size - 3]}.{digits[digits.size - 3..]}"
