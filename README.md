@@ -58,10 +58,10 @@ Each reads standard input if it's given no file, or `-`.
   which they were finished, however the stream was packed, and then the unfinished jobs. `--as-sent`
   keeps the pipe's order instead, so that no line waits behind another job's backlog. Control
   characters and invalid UTF-8 are shown as `\x1b` and so on, unless you give `--raw`.
-  - `--failed` waits for the stream's end, and shows only the jobs with an exit code other than 0,
-    just as the full view does. Each try is its own job. A job with no exit frame, such as one that
-    timed out, still gets its `unfinished` line, but its output is left out. The exit code and
-    error messages are the same as without the option.
+  - `--failed` waits for the stream's end, and shows the full view without the jobs that exited with
+    0. So a job that timed out keeps its output, and the same goes for a stream that's cut, damaged
+    or interrupted. Each try is its own job. The exit code and error messages are the same as
+    without the option.
 
 | Exit code | Meaning |
 |-|-|
@@ -173,9 +173,9 @@ arrive. They share three limits:
   a tab gets through. A job is shown as unfinished if its exit frame is missing, and only then.
   - Only tested: the digits of `--times`, and the order and times of the half lines and unfinished
     jobs at the end of the view.
-- **`--failed`.** A failed job's lines are the full view's, with the same labels, times and order.
-  Nothing is shown of a job that exited with 0, and the view lets go of its output when it gets that
-  exit frame. An unfinished job is named, and its output is left out.
+- **`--failed`.** The lines of a failed or unfinished job are the full view's, with the same labels,
+  times and order. Nothing is shown of a job that exited with 0, and the view lets go of its output
+  when it gets that exit frame.
   - Only tested: the same things as for the full view, that the error messages don't change, and
     that a job's second exit frame is refused.
 - **The files.** `unpack` locks the folder and finds it empty before it writes. Each channel's bytes

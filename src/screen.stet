@@ -8,7 +8,7 @@ pub data Style {
   times: Bool,    // begin each line with its time in seconds
   raw: Bool,      // keep colors and other control characters
   as_sent: Bool,  // show lines in the order that the pipe carried them
-  failed: Bool,   // show only the jobs that failed, and name the unfinished ones
+  failed: Bool,   // leave out the jobs that exited with 0
 }
 
 pub Style is cli.Cli

@@ -1,9 +1,8 @@
-// Picks out the events of the jobs that failed. A job's exit code comes after its output, so each
-// event is held until the stream ends, or its job turns out to have succeeded.
+// Picks out the events of the jobs that didn't exit with 0. A job's exit code comes after its
+// output, so each event is held until the stream ends, or its job turns out to have succeeded.
 import ./counts
 import ./events { Event, JobId, Stamp }
 import ./history { has_exit, has_failed, has_order, is_in_order, of_failed_jobs }
-import ./roster { Roster }
 
 pub type Sieve {
   pub readonly as_sent: Bool,
@@ -67,26 +66,22 @@ fn remove_all(edit held: Map<Size, Event>, places: [Size]) {
   for next in places { held.swap_remove(next) }
 }
 
-// The events of the jobs that have an exit code other than 0, in the order of the full view.
-pub fn Sieve.take_failed(edit self, jobs: Roster) -> List<Event> {
-  proved require @is_sound() and @given == jobs.events
-  claim if @as_sent {
-    result == of_failed_jobs(jobs.events, jobs.events)
-  } else {
-    is_in_order(result)
-  }
+// The events of the jobs that haven't exited with 0, in the order of the full view.
+pub fn Sieve.take_failed(edit self) -> List<Event> {
+  spec all = old @given
 
+  proved require @is_sound()
+  claim if @as_sent { result == of_failed_jobs(all, all) } else { is_in_order(result) }
   claim every event: Event {
-    result.has(event) == (jobs.events.has(event) and has_failed(jobs.events, event.channel.job))
+    result.has(event) == (all.has(event) and has_failed(all, event.channel.job))
   }
 
   var failed = List<Event>()
   for place in 0..@count {
-    invariant failed == of_failed_jobs(jobs.events[..place], jobs.events)
+    invariant failed == of_failed_jobs(all[..place], all)
     invariant every later in place..@count { @held.get(later) == (old @held).get(later) }
 
-    event = @held.swap_remove(place) else continue
-    if jobs.jobs.get(event.channel.job)?.exit_code is not none { failed.push(event) }
+    if @held.swap_remove(place) is some(event) { failed.push(event) }
   }
 
   if not @as_sent { failed.sort_by_int(event => event.stamp.order) }

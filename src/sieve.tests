@@ -18,24 +18,20 @@ const arrivals: List<Event> = [
   event(1, 1, :exit, :exit(1)),
 ]
 
-fn sifted(as_sent: Bool) -> (Sieve, Roster) {
-  var sieve = Sieve.new(as_sent), jobs = Roster.new()
-  for next in arrivals {
-    jobs.accept(next)
-    sieve.add(next)
-  }
-
-  (sieve, jobs)
+fn sifted(as_sent: Bool) -> Sieve {
+  var sieve = Sieve.new(as_sent)
+  for next in arrivals { sieve.add(next) }
+  sieve
 }
 
-test "only the failed jobs' events come out, in the order of writing or of arriving" {
-  (as_sent, orders, last_ms) = each((false, [0, 1, 2, 8], 90), (true, [2, 8, 0, 1], 10))
-  var (sieve, jobs) = sifted(as_sent)
+test "only failed and unfinished jobs' events come out, in the order of writing or of arriving" {
+  (as_sent, orders, last_ms) = each((false, [0, 1, 2, 5, 8], 90), (true, [2, 5, 8, 0, 1], 10))
+  var sieve = sifted(as_sent)
   expect sieve.last_stamp.ms == last_ms
-  expect sieve.take_failed(jobs).map(failed => failed.stamp.order) == orders
+  expect sieve.take_failed().map(failed => failed.stamp.order) == orders
 }
 
 test "nothing is held of a job that exited with 0, even if it writes more" {
-  (sieve, _) = sifted(each(false, true))
+  sieve = sifted(each(false, true))
   expect sieve.held.all((_, held) => held.channel.job != 3) and not sieve.places.has(3)
 }

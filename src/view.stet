@@ -120,7 +120,7 @@ pub fn View.finish<E>(edit self, jobs: Roster, print: fn([u8]) fails E) {
     }
   }
 
-  rest = if @screen.style.failed { @sieve.take_failed(jobs) } else { @timeline.take_rest() }
+  rest = if @screen.style.failed { @sieve.take_failed() } else { @timeline.take_rest() }
   prove if @screen.style.as_sent and not @screen.style.failed and rest.first() is some(event) {
     (@timeline.released + rest).has(event)
   }
