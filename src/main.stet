@@ -199,6 +199,11 @@ fn read_list(source: Path?) -> List<Entry> {
 // Holds nothing back, and keeps what was written if `fill` fails. A slow reader blocks no other
 // task.
 fn write_live<E>(target: Path?, fill: fn(fn([u8]) fails io.Error) fails E | io.Error) {
+  // No file is emptied until other runs have been locked out of it.
+  claim before file_changes.create(emptied, _) {
+    any io.File.lock(file, _, is_shared) returned _ { file.name == emptied.display() and not is_shared }
+  }
+
   if target is some(path) and not is_printed(path) {
     if io.stat(path) is some(found) and found.kind != :file { return exec.output_to(path, fill) }
     file = file_changes.create(path)

@@ -2,8 +2,10 @@
 // ones.
 import exec { Script, ScriptStep }
 import server/scenarios {
-  CommandResult, read_file, read_file_bytes, run_command, start_command, wait, write_file,
+  CommandResult, check_concurrent, main_host, read_file, read_file_bytes, run_command,
+  start_command, wait, write_file,
 }
+import sim
 import unix { SignalKind }
 import ./main
 
@@ -261,5 +263,64 @@ test "a reader that leaves stops the jobs, and ends the run quietly" {
     running.close_output()
     expect running.wait_for_exit(3s) == 141 and running.stderr() == ""
     expect commands_run().size == 1 and Exec.signals == [:term, :kill]
+  })
+}
+
+test "however two runs into one file overlap, it ends up with one of their logs" {
+  with_shell(() => {
+    define("first", [:stdout("one\n"), :sleep(10ms), :stderr("two\n")])
+    define("second", [:stdout("other\n")])
+    write_file("a", "a: first")
+    write_file("b", "b: second")
+    check_concurrent("run a -o s", "run b -o ./s", reads: ["view s"], busy: ["another run"])
+  })
+}
+
+type Meddling = empties | cuts_a_byte | adds_a_byte | adds_a_lot
+
+fn Meddling.apply(self, edit log: List<u8>) {
+  match self {
+    :empties => log.clear()
+    :cuts_a_byte => _ = log.pop()
+    :adds_a_byte => log.push('x')
+    :adds_a_lot => log.grow_by(10_000, 'x')
+  }
+}
+
+test "whenever the log's size is changed, run names it and doesn't succeed" {
+  with_shell(() => {
+    define("talk", [:stdout("one\n"), :sleep(10ms), :stderr("two\n")])
+    meddling = each(Meddling.all)
+    var outcomes = List<Text>()
+    for operation in 1..=60 {
+      scenarios.remove_file("s")
+      (ran, was_changed) = sim.pause_at_file_operation(
+        operation,
+        1m,
+        () => run_command("run -o s", input: "a: talk"),
+        _ => {
+          var has_begun = false
+          main_host().edit_disk(disk => if edit disk.files.get("s") is some(log) {
+            has_begun = not log.is_empty()
+            if has_begun { meddling.apply(edit log) }
+          })
+
+          has_begun
+        },
+      )
+
+      outcomes.push(match (was_changed, ran) {
+        (none, _) => "no more operations"
+        (some(false), _) => "too early: {ran.exit_code}"
+        (some(true), _) => "changed: {ran.exit_code} {ran.stderr}"
+      })
+    }
+
+    outcomes.dedup()
+    expect outcomes == [
+      "too early: 0",
+      "changed: 2 jobmux: \"s\": it has changed since it was read\n",
+      "no more operations",
+    ]
   })
 }
