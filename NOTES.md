@@ -25,6 +25,7 @@ None.
     as the full view does and in the same order.
 15. `view --failed` shows nothing of a job that exited with 0.
 16. However many jobs are starting, a signal or a timeout takes effect on time.
+17. One `run` never spoils another's log.
 
 ## Other rules that a user would notice
 - The samples and the stream are this program's own formats. It reads no existing runner's.
@@ -92,6 +93,11 @@ None.
 - A job can't use the terminal. One that asks for a password there is paused until it's stopped.
 - A signal takes a moment to be noticed, a few milliseconds on a busy machine. A job that `run`
   starts in that time is stopped like the rest.
+- `run` keeps others out of its file by an flock, so another program's flock on the file refuses it
+  too, and so does `-o` on a disk that has no locks. A run that prints to a file, as after `> s`,
+  keeps out a run with `-o s` and is refused by one, but doesn't watch the file's size.
+- `run` notices a change in the size of `-o`'s file at its next write, and stops its jobs then. A log
+  that's renamed, or still has another hard link, doesn't count as removed.
 - `run` only finds that its reader has gone when it next has something to write.
 - After a signal, output that `run`'s reader hasn't taken in four seconds is lost. A signal that
   comes while the list is being read leaves `-o`'s file alone.

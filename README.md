@@ -46,6 +46,10 @@ Each reads standard input if it's given no file, or `-`.
     a second later. Its output is kept, and it shows as unfinished. Time that it spends waiting for
     a slow reader counts toward the timeout. To avoid that, write the stream to a file with `-o`.
   - A job that fails or times out is tried again as a new job, up to `--retries` more times (0).
+  - While one `run` is writing a file, another whose `-o` leads to it is refused with 2, and starts
+    nothing. The file can still be read, and pipes and devices can be shared. If something else
+    changes the size of `-o`'s file, or removes or replaces it, `run` names it and exits with 2. A
+    change that keeps the size isn't noticed.
 - **`pack [SAMPLES] [-o STREAM] [--rate BYTES] [--turn BYTES]`** plays the samples against a pipe
   that carries `--rate` bytes of output a millisecond (1000), without really waiting. Jobs with
   output still to send take turns of up to `--turn` bytes (1024). If the samples are piped in and the
@@ -67,7 +71,7 @@ Each reads standard input if it's given no file, or `-`.
 |-|-|
 | 0 | Done. For `run`, every line's last try exited with 0. For `unpack` and `view`, the stream is whole and every job has an exit code, whatever it is. |
 | 1 | The stream is whole, but a job is unfinished. |
-| 2 | A bad option, sample or line of a list, or a file that can't be read or written. |
+| 2 | A bad option, sample or line of a list, a file that can't be read or written, or a log that's in use or was changed. |
 | 3 | The stream is cut short, damaged or in the old format. All that came before that point is still shown or saved. |
 | 4 | `run` wrote a whole stream, but a line's last try didn't exit with 0. |
 

@@ -11,6 +11,7 @@ import ./counts
 import ./damage { Damage }
 import ./events { Event }
 import ./job_list { Entry, InvalidEntry }
+import ./log_file { InUse, LogFile }
 import ./packer { Packer, Rate }
 import ./receiver { Receiver }
 import ./roster { Roster }
@@ -104,6 +105,7 @@ fn run_and_report(command: Command) -> u8 {
     if Stdout.flush() is :failed(:closed) { return exit_unread }
     match e {
       Refusal(refusal) => report(exit_trouble, refusal.message)
+      InUse(used) => report(exit_trouble, "\"{used.name}\": another run is writing it")
       InvalidSample(invalid) => report(exit_trouble, invalid.reason)
       io.Error(error) => report(exit_trouble, "{error}")
     }
@@ -199,17 +201,23 @@ fn read_list(source: Path?) -> List<Entry> {
 // Holds nothing back, and keeps what was written if `fill` fails. A slow reader blocks no other
 // task.
 fn write_live<E>(target: Path?, fill: fn(fn([u8]) fails io.Error) fails E | io.Error) {
-  // No file is emptied until other runs have been locked out of it.
-  claim before file_changes.create(emptied, _) {
-    any io.File.lock(file, _, is_shared) returned _ { file.name == emptied.display() and not is_shared }
-  }
+  claim never uses files except [
+    fill,
+    files.read,
+    exec.output_to,
+    LogFile.create,
+    LogFile.add,
+    LogFile.finish,
+    log_file.hold_printed_file,
+  ]
 
   if target is some(path) and not is_printed(path) {
     if io.stat(path) is some(found) and found.kind != :file { return exec.output_to(path, fill) }
-    file = file_changes.create(path)
-    fill(bytes => file.add(bytes))
-    file.sync()
+    var log = LogFile.create(path)
+    fill(bytes => log.add(bytes))
+    log.finish()
   } else {
+    _held = log_file.hold_printed_file()
     fill(bytes => io.write_stdout(bytes))
   }
 }

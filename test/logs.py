@@ -67,6 +67,9 @@ def a_second_run_is_refused_however_the_file_is_named():
                 assert LOG.read_bytes() == before and not os.path.exists("ran")
             assert viewed(3) == ["[1 first out] before", "[1 first unfinished] no exit frame"]
 
+    # A log that has another name isn't lost when a later test removes this one.
+    os.remove("hard")
+
 
 def a_job_cannot_start_a_run_over_its_own_log():
     job = """first: echo before; echo 'second: touch ran' | "$PROGRAM" run -o ./s 2>&-; echo "second run: $?" """
