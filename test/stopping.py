@@ -99,6 +99,15 @@ def a_blocked_reader_keeps_nothing_alive():
             check_ends(running, -SIGTERM)
 
 
+def a_blocked_run_ends_in_time_and_without_a_stack_trace():
+    for stop in [SIGTERM, signal.SIGUSR1, signal.SIGALRM]:
+        with start() as running:
+            shout()
+            running.send_signal(stop)
+            check_ends(running, -stop)
+            assert running.stderr.read() == b""
+
+
 def a_reader_that_comes_back_after_a_signal_gets_the_last_words():
     with start() as running:
         shout()
@@ -148,6 +157,7 @@ def rarer_signals_leave_nothing_running():
 a_signal_stops_the_jobs_and_keeps_their_stream()
 a_second_ctrl_c_leaves_nothing_running()
 a_blocked_reader_keeps_nothing_alive()
+a_blocked_run_ends_in_time_and_without_a_stack_trace()
 a_reader_that_comes_back_after_a_signal_gets_the_last_words()
 a_stream_that_cannot_be_written_stops_the_jobs()
 a_job_that_finishes_after_the_signal_gets_no_exit_code_and_makes_no_room()
