@@ -99,5 +99,5 @@ None.
 - `run` notices a change in the size of `-o`'s file at its next write, and stops its jobs then. A log
   that's renamed, or still has another hard link, doesn't count as removed.
 - `run` only finds that its reader has gone when it next has something to write.
-- After a signal, output that `run`'s reader hasn't taken in four seconds is lost. A signal that
-  comes while the list is being read leaves `-o`'s file alone.
+- After a signal, output that `run`'s reader hasn't taken in four seconds is lost, with no message.
+  A signal that comes while the list is being read leaves `-o`'s file alone.

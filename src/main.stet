@@ -6,7 +6,6 @@ import io
 import sockets
 import system
 import tasks
-import unix { SignalKind }
 import ./counts
 import ./damage { Damage }
 import ./events { Event }
@@ -18,6 +17,7 @@ import ./roster { Roster }
 import ./runner { Positive, Retries }
 import ./samples { InvalidSample }
 import ./screen { Style }
+import ./stopping { grace, usual_signals }
 import ./turns { TurnBytes }
 import ./unpacker { Unpacker }
 import ./view { View }
@@ -71,16 +71,6 @@ const exit_unread: u8 = 141  // As a shell reports SIGPIPE.
 // After this long without a whole sample, a live build's waiting output is sent.
 const pause = 250ms
 
-// After a signal, the program has this long to finish. It has to be gone within five seconds.
-const grace = 4s
-
-// By default these would end the program, and leave the processes that its jobs had started. The
-// runtime itself kills those at SIGQUIT and SIGXCPU.
-const other_fatal_signals: List<SignalKind> = SignalKind.all.filter(kind => {
-  kind is :usr1 | :usr2 | :alrm | :vtalrm | :prof | :io | :pwr
-    or kind.number >= SignalKind.rt0.number
-})
-
 data Refusal { message: Text }
 
 fn main() -> u8 {
@@ -88,8 +78,13 @@ fn main() -> u8 {
   claim never panics except [counts.too_many]
 
   command = cli.read<Command>("jobmux") catch e { return cli.report(e) }
-  (exit_code, received) =
-    sockets.until_signal([:int, :term, :hup], grace, () => run_and_report(command))
+  (exit_code, received) = if command is :run(_, _) {
+    stopping.until_signal(() => run_and_report(command))
+      else return report(exit_trouble, "signals can't be caught")
+  } else {
+    sockets.until_signal(usual_signals, grace, () => run_and_report(command))
+  }
+
   if received is some(signal) {
     Signals.exit_with_signal(signal)
   } else if exit_code == exit_unread {
@@ -118,27 +113,11 @@ fn report(exit_code: u8, message: Str) -> u8 {
 
 fn run(command: Command) -> u8 {
   match command {
-    :run(file, options) => until_other_signal(() => run_jobs(file?.path(), options))
+    :run(file, options) => run_jobs(file?.path(), options)
     :pack(file, options) => pack(file?.path(), options)
     :unpack(file, options) => unpack(file?.path(), options.into.path())
     :view(file, style) => show(file?.path(), style)
   }
-}
-
-// Has the rarer signals cancel `work` too, and then end the program. `sockets.receive_signals`
-// would panic where this fails.
-fn until_other_signal<E>(work: fn() -> u8 fails E) -> u8 {
-  level = Signals.open_queue(other_fatal_signals)
-    else fail Refusal { message: "signals can't be caught" }
-  exit_code = tasks.cancel_when(work, () => {
-    if Signals.received(level, forever.ms()) is :ok(signal) { Signals.exit_with_signal(signal) }
-  }) catch trouble {
-    _ = Signals.release(level, true)
-    fail trouble
-  }
-
-  _ = Signals.release(level, false)
-  exit_code
 }
 
 fn run_jobs(source: Path?, options: RunOptions) -> u8 {
