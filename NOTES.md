@@ -10,7 +10,7 @@ None.
 4. No job gets a second turn while another is still waiting for its first. That's counted from when
    the wait began, which is never before its sample arrived, and includes a turn that was under way.
 5. The combined view shows whole lines, each under its own job's label, in the order in which they
-   were written.
+   were written. After `run`, that's the order in which `run` read them.
 6. A stream that was cut short or damaged never passes for a whole one.
 7. Unpacking never overwrites a file of mine, and never writes outside the folder that I named.
 8. Whichever frames a runner drops, no job is shown or saved with another's output or exit code.
@@ -30,7 +30,8 @@ None.
 ## Other rules that a user would notice
 - The samples and the stream are this program's own formats. It reads no existing runner's.
 - A "faithful order" is the order in which the jobs finished writing the lines, which is the order
-  of the samples. It isn't the order in the pipe, since taking turns changes that.
+  of the samples, or of `run`'s reading. It isn't the order in the pipe, since taking turns changes
+  that.
 - A job is "busy" when it has written output that the pipe hasn't carried yet.
 - Reading stops at damage, and nothing after it is shown or saved.
 - Samples have no end mark. Ones that stop between two lines make a whole stream, as does a file of
