@@ -1,7 +1,8 @@
 # Notes
 
 ## Open questions about the spec
-None.
+- Should `run > s` also exit with 2 when something changes the size of `s`? Today only `-o`'s file
+  is watched, as for being removed or replaced, since others may rightly write to standard output.
 
 ## Rules that must always hold
 1. Each channel's bytes come back exactly and in order.
@@ -80,6 +81,7 @@ None.
   ignored. So does any other signal, except as the next line says.
 - `run` takes SIGUSR1, SIGALRM and the other rare signals that end a program as it does SIGTERM, even
   if they were ignored. At SIGQUIT, SIGXCPU or a second Ctrl-C it kills its jobs, and sends no more.
+  SIGQUIT also prints what each task was waiting for.
 - In `run`'s list, only spaces and tabs may come before the `#` that begins a comment.
 - `run` refuses a name that isn't UTF-8 or is over 65,000 bytes, and a command with a NUL in it. A
   list with no jobs makes a whole stream, and the code is 0.
@@ -96,9 +98,10 @@ None.
   starts in that time is stopped like the rest.
 - `run` keeps others out of its file by an flock, so another program's flock on the file refuses it
   too, and so does `-o` on a disk that has no locks. A run that prints to a file, as after `> s`,
-  keeps out a run with `-o s` and is refused by one, but doesn't watch the file's size.
+  keeps out a run with `-o s` and is refused by one. Two that both print to it aren't kept apart.
 - `run` notices a change in the size of `-o`'s file at its next write, and stops its jobs then. A log
   that's renamed, or still has another hard link, doesn't count as removed.
 - `run` only finds that its reader has gone when it next has something to write.
 - After a signal, output that `run`'s reader hasn't taken in four seconds is lost, with no message.
-  A signal that comes while the list is being read leaves `-o`'s file alone.
+  That time is enough to list about a million lines that never started. A signal that comes while
+  the list is being read leaves `-o`'s file alone.

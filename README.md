@@ -168,7 +168,11 @@ arrive. They share three limits:
   The code that waits for a job always sends SIGKILL to its group before it returns.
   - Only tested: that every job reaches that code, and that nothing is left running in its group.
     So are reading the list, getting all of a job's output into the stream, the order and number of
-    jobs at once, that a failure is tried again, and the limit on memory.
+    jobs at once, that a failure is tried again, the limit on memory, and that signals and timeouts
+    take effect on time.
+- **The log.** `run` locks `-o`'s file before it empties it.
+  - Only tested: that the lock keeps other runs out until this one ends, and that a change to the
+    file is noticed.
 - **The view.** The lines under a channel's label are exactly its bytes, apart from escapes and the
   CR of a CR LF. They come in the order that the stream recorded, as soon as all earlier frames are
   in, or with `--as-sent`, as they arrive. For `pack`, the recorded order is the samples'. For `run`,
@@ -205,4 +209,7 @@ samples, pause real pipes, send real signals to commands that are waiting, worki
 run 30 MB of binary output and 2,000 jobs at once through the built program. `run` is tried on
 simulated shells, with generated failures, timeouts and retries, and a signal at any moment. Scripts
 give it real commands that ignore SIGTERM, leave processes behind or flood a blocked reader, and end
-it by signals, a closed pipe and a file that can't grow.
+it by signals, a closed pipe and a file that can't grow. Signals and timeouts come while generated
+crowds of simulated jobs, and thousands of real ones, are starting. A second run and a change of size
+are tried at each operation on the log, and a blocked run gets each kind of signal that it catches.
+slow/stopping_thousands.py, which has to be run by hand, stops 8,000 running jobs.

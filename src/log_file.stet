@@ -14,6 +14,14 @@ pub type LogFile {
 pub data InUse { name: Text }
 
 pub fn LogFile.create(path: Path) -> LogFile {
+  claim never uses files except [
+    files.read,
+    FileControl.open_append,
+    io.File.lock,
+    file_changes.create,
+    io.File.close,
+  ]
+
   // No file is emptied until other runs have been locked out of it.
   claim before file_changes.create(emptied, _) {
     any io.File.lock(file, _, is_shared) returned _ {
