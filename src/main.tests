@@ -509,6 +509,35 @@ test "unpack refuses a folder that has anything in it" with scenarios {
   })
 }
 
+test "odd names and bytes are escaped in the view, and saved as they are" with scenarios {
+  given = [
+    `{"at": 0, "job": "../é b", "out_base64": "Yf8N"}`,
+    "",
+    `{"at": 5, "job": "cc\u001b", "err": "50%\r100%\n"}`,
+    `{"at": 1005, "job": "../é b", "out": "\n\n"}`,
+    `{"at": 1006, "job": "../é b", "exit": -1}`,
+    `{"at": 61000, "job": "cc\u001b", "exit": 0}`,
+  ]
+
+  with_tool(() => {
+    write_file("s", packed(given.join("\n") + "\n", "--rate 1 --turn 1"))
+    expect run_command("view --times s") == printed(0, [
+      `   0.005 [2 cc\x1b err] 50%\x0d100%`,
+      `   1.005 [1 ../é b out] a\xff`,
+      "   1.005 [1 ../é b out] ",
+      "   1.006 [1 ../é b exit] -1",
+      `  61.000 [2 cc\x1b exit] 0`,
+    ])
+
+    expect run_command("unpack s --into logs")
+      == printed(0, ["1 ../é b: exit -1", `2 cc\x1b: exit 0`])
+    saved = files_in("logs")
+    expect saved["1-.._é_b.out"] == [0x61, 0xff, 0x0d, 0x0a, 0x0a]
+    expect run_command("unpack s --into logs") == refused(`"logs": the folder isn't empty`)
+    expect files_in("logs") == saved
+  })
+}
+
 test "no name can leave the folder, or share another job's files" with scenarios {
   stream = stream_of([
     (0, opens(1, :out, "../é b")),

@@ -140,6 +140,20 @@ def a_job_that_finishes_after_the_signal_gets_no_exit_code_and_makes_no_room():
     assert shown == b"[1 a out] done\n[1 a unfinished] no exit frame\n[2 never unfinished] no exit frame\n"
 
 
+def a_run_that_is_stopped_inside_another_keeps_its_log():
+    given = (
+        b"outer: printf '%s\\n' 'a: printf started; kill -TERM $PPID; exec sleep 8' 'never: touch ran'"
+        b" | /proc/$PPID/exe run --jobs 1 --retries 2 -o inner; test $? -eq 143 && test ! -e ran\n"
+    )
+    done = subprocess.run([PROGRAM, "run", "-o", "s"], input=given, capture_output=True, timeout=60)
+    assert (done.returncode, done.stdout) == (0, b"")
+    shown = subprocess.run([PROGRAM, "view", "--failed", "inner"], capture_output=True, text=True)
+    assert shown.returncode == 3 and "cut short" in shown.stderr
+    assert shown.stdout.splitlines() == [
+        "[1 a out, no newline] started", "[1 a unfinished] no exit frame", "[2 never unfinished] no exit frame",
+    ]
+
+
 def rarer_signals_leave_nothing_running():
     for stop in [signal.SIGUSR1, signal.SIGALRM, signal.SIGRTMAX]:
         with start() as running:
@@ -161,4 +175,5 @@ a_blocked_run_ends_in_time_and_without_a_stack_trace()
 a_reader_that_comes_back_after_a_signal_gets_the_last_words()
 a_stream_that_cannot_be_written_stops_the_jobs()
 a_job_that_finishes_after_the_signal_gets_no_exit_code_and_makes_no_room()
+a_run_that_is_stopped_inside_another_keeps_its_log()
 rarer_signals_leave_nothing_running()
