@@ -3,7 +3,6 @@ import cli
 import exec
 import file_changes
 import io
-import sockets
 import system
 import tasks
 import ./counts
@@ -17,7 +16,7 @@ import ./roster { Roster }
 import ./runner { Positive, Retries }
 import ./samples { InvalidSample }
 import ./screen { Style }
-import ./stopping { grace, usual_signals }
+import ./signals { is_signaled, should_stop }
 import ./turns { TurnBytes }
 import ./unpacker { Unpacker }
 import ./view { View }
@@ -79,10 +78,10 @@ fn main() -> u8 {
 
   command = cli.read<Command>("jobmux") catch e { return cli.report(e) }
   (exit_code, received) = if command is :run(_, _) {
-    stopping.until_signal(() => run_and_report(command))
+    signals.until_any(() => run_and_report(command))
       else return report(exit_trouble, "signals can't be caught")
   } else {
-    sockets.until_signal(usual_signals, grace, () => run_and_report(command))
+    signals.until_usual(() => run_and_report(command))
   }
 
   if received is some(signal) {
@@ -311,13 +310,6 @@ fn add_samples(
     write(replace(edit stream, []))
   }
 }
-
-// A signal is only noticed at a wait, and reading a file has none. This is cheap enough to ask at
-// each read, but may miss a signal of the last millisecond.
-fn should_stop() -> Bool { not tasks.yield_now() }
-
-// This also notices a signal that has only just come.
-fn is_signaled() -> Bool { tasks.sleep(1ms) is not :woke }
 
 fn stopped(input: io.Reader) -> io.Error { io.Error { path: input.name, reason: :canceled } }
 

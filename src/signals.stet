@@ -1,9 +1,9 @@
-// How `run` ends at a signal. It has children to stop, so it catches more signals than the other
-// commands do.
+// How each command learns of a signal, and how long it then has to finish.
+import sockets
 import tasks
 import unix { SignalKind }
 
-pub const usual_signals: List<SignalKind> = [:int, :term, :hup]
+const usual_signals: List<SignalKind> = [:int, :term, :hup]
 
 // By default these would end the program, and leave the processes that its jobs had started. The
 // runtime itself kills those at SIGQUIT and SIGXCPU.
@@ -13,7 +13,7 @@ const other_fatal_signals: List<SignalKind> = SignalKind.all.filter(kind => {
 })
 
 // After a signal, the program has this long to finish. It has to be gone within five seconds.
-pub const grace = 4s
+const grace = 4s
 
 // The runtime ends the program this long after one of the usual signals, even if no task can run.
 // It prints each task's stack, so `grace` has to run out first.
@@ -32,9 +32,15 @@ fn Request.make(edit self, signal: SignalKind) {
 
 fn Request.signal(self) -> SignalKind? { @first }
 
-// Like `sockets.until_signal`, but for any of these signals, and the program ends quietly if `work`
-// outlasts its grace. Returns none, and does nothing, if signals can't be caught.
-pub fn until_signal(work: fn() -> u8) -> (u8, SignalKind?)? {
+// Cancels `work` at one of the usual signals. Returns its exit code, and the signal if one came.
+pub fn until_usual(work: fn() -> u8) -> (u8, SignalKind?) {
+  sockets.until_signal(usual_signals, grace, work)
+}
+
+// This is for `run`, which has children to stop. It also cancels `work` at the other fatal signals,
+// and ends the program quietly if that outlasts its grace. Returns none, and does nothing, if
+// signals can't be caught.
+pub fn until_any(work: fn() -> u8) -> (u8, SignalKind?)? {
   :held(usual, _) = Signals.catch(usual_signals, false, last_resort.ms()) else return none
   other = try Signals.open_queue(other_fatal_signals)
   with Stop = Request {} {
@@ -60,3 +66,10 @@ fn quit_after_grace() {
   Signals.exit_with_signal(signal)
   tasks.quit(signal.exit_code())
 }
+
+// A signal is only noticed at a wait, and reading a file has none. This is cheap enough to ask at
+// each read, but may miss a signal of the last millisecond.
+pub fn should_stop() -> Bool { not tasks.yield_now() }
+
+// This also notices a signal that has only just come.
+pub fn is_signaled() -> Bool { tasks.sleep(1ms) is not :woke }
