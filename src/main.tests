@@ -4,7 +4,8 @@ import json
 import random { Rng }
 import unix { SignalKind }
 import ./by_hand { Sent, framed, frames_of, opens, stream_of, writes }
-import ./events { Channel }
+import ./damage { Damage }
+import ./events { Channel, Event }
 import ./model { Step }
 import ./other_runner
 import ./stream_model { seen_in }

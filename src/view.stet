@@ -1,10 +1,9 @@
 // The combined view: every job's lines, whole and labeled.
 import ./counts
-import ./escape { escaped_from }
 import ./events { Channel, Event, JobId }
 import ./history { has_exit, has_failed, has_order, is_in_order, of_failed_jobs, output_of }
 import ./lines { Lines }
-import ./roster { Job, Roster, lacks_exit }
+import ./roster { Roster, lacks_exit }
 import ./rows { half_line_after, half_row, rows_for, shows_unfinished, text_of }
 import ./screen { Label, Row, Screen, Style }
 import ./sieve { Sieve }
@@ -278,23 +277,4 @@ fn View.show_half_line<E>(edit self, channel: Channel, jobs: Roster, print: fn([
   if half_line.is_empty() { return }
   label = Label { ms: @now_ms, job: channel.job, kind: :half_line(channel.role) }
   @screen.print(label, [half_line], jobs, print)
-}
-
-// A line for each job, which says how it ended.
-pub fn summary(jobs: Roster) -> List<u8> {
-  claim result == jobs.jobs.entry_list().flat_map(entry => summary_line(entry.key, entry.value))
-
-  var out = List<u8>()
-  for id, job in jobs.jobs {
-    out.extend("{id} ")
-    escape.put(edit out, job.name)
-    out.extend(if job.exit_code is some(code) { ": exit {code}\n" } else { ": unfinished\n" })
-  }
-
-  out
-}
-
-spec fn summary_line(id: JobId, job: Job) -> [u8] {
-  ending = if job.exit_code is some(code) { "exit {code}" } else { "unfinished" }
-  "{id} " + escaped_from(job.name, 0) + ": {ending}\n"
 }
