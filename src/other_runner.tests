@@ -166,3 +166,33 @@ fn forbidden_frame(edit rng: Rng, earlier: [Frame], damage: Damage) -> Frame? {
 
   none
 }
+
+test "the other runner's streams often have what pack's never do" {
+  var found = Map<Text, Int>()
+  for seed in 0..40 {
+    var rng = random.new(u64(seed))
+    sent = whole(edit rng)
+    all = seen_in(sent)
+    for at, seen in all {
+      earlier = all[..at]
+      job = stream_model.jobs_in(earlier).first_where(each => each.id == seen.channel.job)
+      if earlier.any(other => other.stamp.order > seen.stamp.order) { found.increment("overtaken") }
+
+      held = stream_model.output(earlier, stream_model.owner(sent[..at], sent[at].number)).last()
+      match seen.action {
+        :open(_) => if held is some(byte) and byte != '\n' { found.increment("taken over") }
+        :write(bytes) => {
+          if job?.exit_code is not none { found.increment("output after exit") }
+          if held == '\r' and bytes.first() == '\n' { found.increment("split CR LF") }
+          if held == 0xc3 { found.increment("split character") }
+        }
+        :close => {}
+        :exit(_) => if all.all(other => other.channel != Channel { ..seen.channel, role: :out }) {
+          found.increment("never opened")
+        }
+      }
+    }
+  }
+
+  expect found.size == 6 and found.all((_, count) => count >= 5)
+}

@@ -7,11 +7,9 @@ import server/scenarios {
 }
 import sim
 import unix { SignalKind }
-import ./main
+import ./harness { with_bare_tool }
 
 with scenarios
-
-fn with_shell(scene: fn()) { scenarios.run(main.main, autostart: false, scene) }
 
 fn define(command: Str, steps: [ScriptStep], code: Int = 0) {
   Exec.register("/bin/sh", Script { steps, code }, [command])
@@ -26,7 +24,7 @@ fn viewed(exit_code: Int) -> List<Text> {
 }
 
 test "jobs start in order as there's room, and a failure stops no other" {
-  with_shell(() => {
+  with_bare_tool(() => {
     define("slow", [:stdout("one "), :sleep(9s), :stdout("done\n")])
     define("bad", [:sleep(1s), :stderr("FAIL\n")], code: 3)
     define("good", [:stdout("ok\n")])
@@ -45,7 +43,7 @@ test "jobs start in order as there's room, and a failure stops no other" {
 }
 
 test "four jobs run at once by default, and their output is written as they go" {
-  with_shell(() => {
+  with_bare_tool(() => {
     define("hang", [:stdout("waiting"), :sleep(2s)])
     is_saved = each(false, true)
     running = start_command(
@@ -60,7 +58,7 @@ test "four jobs run at once by default, and their output is written as they go" 
 }
 
 test "a list with no jobs succeeds, and replaces a longer file" {
-  with_shell(() => {
+  with_bare_tool(() => {
     write_file("s", "old".repeat(100))
     expect run_command("run -o s", input: each("", "# nothing\n")) == CommandResult {}
     expect viewed(0).is_empty()
@@ -81,7 +79,7 @@ test "unless the list and the options are good, nothing starts and no file chang
     ("good -o s --rate 1", "--rate"),
   )
 
-  with_shell(() => {
+  with_bare_tool(() => {
     write_file("bad", "a: make\n\nmake all\n")
     for file in ["good", "s"] { write_file(file, "a: make\n") }
     refused = run_command("run {arguments}")
@@ -92,7 +90,7 @@ test "unless the list and the options are good, nothing starts and no file chang
 }
 
 test "a command that can't start is an unfinished job" {
-  with_shell(() => {
+  with_bare_tool(() => {
     Exec.only_scripts = true
     define("good", [])
     expect run_command("run -o s", input: "a: unknown\nb: good") == CommandResult {
@@ -105,7 +103,7 @@ test "a command that can't start is an unfinished job" {
 }
 
 test "jobs that all have room start in the list's order" {
-  with_shell(() => {
+  with_bare_tool(() => {
     commands = List.filled_by(20, number => "echo {number}")
     for command in commands { define(command, []) }
     list = commands.map(command => "a: {command}\n").join("")
@@ -116,7 +114,7 @@ test "jobs that all have room start in the list's order" {
 }
 
 test "each job has its own timeout, and keeps what it wrote until it was killed" {
-  with_shell(() => {
+  with_bare_tool(() => {
     steps: List<ScriptStep> = [:sleep(2500ms), :stdout("late"), :sleep(1s), :stdout("too late")]
     Exec.register("/bin/sh", Script { steps, ignores_signals: true }, ["deaf"])
     define("in time", [:sleep(1500ms)])
@@ -128,7 +126,7 @@ test "each job has its own timeout, and keeps what it wrote until it was killed"
 }
 
 test "the longest timeout is as good as none" {
-  with_shell(() => {
+  with_bare_tool(() => {
     define("good", [:sleep(1s)])
     expect run_command("run --timeout {Int.max_value()} -o s", input: "a: good").exit_code == 0
   })
@@ -158,7 +156,7 @@ test "each try is a job of its own, and only each line's last decides the exit c
   more_jobs: Few,
   retries: Few,
 ) {
-  with_shell(() => {
+  with_bare_tool(() => {
     var list = "", expected = List<Text>(), succeeds_overall = true
     for at, fates in lines {
       list.add("n{at}: line {at}\n")
@@ -189,7 +187,7 @@ test "each try is a job of its own, and only each line's last decides the exit c
 fn each_signal() -> SignalKind { each(SignalKind.int, SignalKind.term, SignalKind.hup) }
 
 test "a signal stops the jobs, starts no more, and leaves a stream with no end mark" {
-  with_shell(() => {
+  with_bare_tool(() => {
     define("done", [:stdout("ok\n")])
     define("hang", [:stdout("waiting"), :sleep(1m)])
     steps: List<ScriptStep> = [:sleep(1500ms), :stdout("late\n"), :sleep(1m)]
@@ -215,7 +213,7 @@ test "a signal stops the jobs, starts no more, and leaves a stream with no end m
 }
 
 test "a signal while the list is being read starts nothing, and leaves the file alone" {
-  with_shell(() => {
+  with_bare_tool(() => {
     write_file("s", "old")
     running = start_command("run -o s")
     running.type_text("a: make\n")
@@ -232,7 +230,7 @@ type Instant = Int where 0 <= it <= 150
 test "whenever a signal comes, each line is shown, and a whole stream has every exit code" (
   ms: Instant,
 ) {
-  with_shell(() => {
+  with_bare_tool(() => {
     define("quick", [:stdout("one\n"), :sleep(20ms), :stderr("two\n")])
     write_file("list", "a: quick\n".repeat(5))
     running = start_command("run list --jobs 2 -o s")
@@ -256,7 +254,7 @@ test "whenever a signal comes, each line is shown, and a whole stream has every 
 }
 
 test "a reader that leaves stops the jobs, and ends the run quietly" {
-  with_shell(() => {
+  with_bare_tool(() => {
     define("talk", [:sleep(2s), :stdout("anyone there?\n"), :sleep(1m)])
     running = start_command("run --jobs 1 --retries 1", piped_input: "a: talk\nb: talk\n".bytes)
     wait(1s)
@@ -267,7 +265,7 @@ test "a reader that leaves stops the jobs, and ends the run quietly" {
 }
 
 test "however two runs into one file overlap, it ends up with one of their logs" {
-  with_shell(() => {
+  with_bare_tool(() => {
     define("first", [:stdout("one\n"), :sleep(10ms), :stderr("two\n")])
     define("second", [:stdout("other\n")])
     write_file("a", "a: first")
@@ -288,7 +286,7 @@ fn Meddling.apply(self, edit log: List<u8>) {
 }
 
 test "whenever the log's size is changed, run names it and doesn't succeed" {
-  with_shell(() => {
+  with_bare_tool(() => {
     define("talk", [:stdout("one\n"), :sleep(10ms), :stderr("two\n")])
     meddling = each(Meddling.all)
     var outcomes = List<Text>()
