@@ -1,4 +1,5 @@
 // Builds streams frame by frame, as another runner might, including ones that `pack` never writes.
+// It also reads a stream's frames back.
 import ./events { Action, Channel, Event, JobId, Role, Stamp }
 import ./frames { ChannelNumber, Frame }
 import ./wire
@@ -42,4 +43,13 @@ pub fn framed(sent: [Frame]) -> List<u8> {
   for frame in sent { writer.put(edit stream, frame) }
   writer.finish(edit stream)
   stream
+}
+
+// Also expects the stream to have an end mark, or not to.
+pub fn events_in(stream: [u8], has_end_mark: Bool) -> List<Event> {
+  var reader = wire.Reader.new(), found = List<Event>()
+  reader.add(stream)
+  while reader.next() is some(frame) { found.push(frame.event) }
+  if has_end_mark { reader.finish() } else { expect reader.finish() fails :cut_short }
+  found
 }

@@ -4,11 +4,11 @@ import exec { FakeExec, FakeStreams, Script, Scripts }
 import sim
 import system { FakeDisk, FakeEnv }
 import tasks
+import ./by_hand { events_in }
 import ./events { Event }
 import ./job_list { Entry }
 import ./packer { Packer }
 import ./runner
-import ./wire
 
 with Exec, Scripts = FakeExec.new(), Net = FakeStreams.new(), Env = FakeEnv.new()
 with Fs, Disk, FileInfo, FileControl = FakeDisk.new()
@@ -64,15 +64,8 @@ fn run_crowd(first: Script, crowd: Crowd, signal_time: Duration) -> Outcome {
     )
 
     expect Env.times.size >= Exec.calls.size
-    Outcome { starts: Env.times, events: events_in(stream) }
+    Outcome { starts: Env.times, events: events_in(stream, has_end_mark: false) }
   }
-}
-
-fn events_in(stream: [u8]) -> List<Event> {
-  var reader = wire.Reader.new(), found = List<Event>()
-  reader.add(stream)
-  while reader.next() is some(frame) { found.push(frame.event) }
-  found
 }
 
 type Tenths = Int where 0 <= it <= 25

@@ -1,5 +1,5 @@
 import sim
-import ./wire
+import ./by_hand { events_in }
 
 // Sends what `jobs` adds, in turns of two bytes that take a second each. Returns each piece of
 // output with its job and time.
@@ -18,14 +18,10 @@ fn sent_slowly(jobs: concurrent fn()) -> List<Text> {
     },
   )
 
-  var reader = wire.Reader.new(), pieces = List<Text>()
-  reader.add(stream)
-  while reader.next() is some(frame) {
-    :write(payload) = frame.event.action else continue
-    pieces.push("{frame.event.channel.job} {payload.utf8_lossy()} at {frame.event.stamp.ms}")
-  }
-
-  pieces
+  events_in(stream, has_end_mark: false).filter_map(event => {
+    :write(payload) = event.action else return none
+    "{event.channel.job} {payload.utf8_lossy()} at {event.stamp.ms}"
+  })
 }
 
 test "a job that writes during another's turn goes next, and is timed as it wrote"

@@ -1,3 +1,5 @@
+import ./by_hand { events_in }
+
 fn wrote(ms: Size, job: Str, text: Str) -> Sample {
   Sample { ms, job, activity: :wrote(:out, copy text.bytes) }
 }
@@ -12,14 +14,9 @@ fn sent(rate: Rate, given: [Sample]) -> Text {
 }
 
 fn pieces_in(stream: [u8]) -> Text {
-  var reader = wire.Reader.new(), pieces = List<Text>()
-  reader.add(stream)
-  while reader.next() is some(frame) {
-    if frame.event.action is :write(payload) { pieces.push(payload.utf8_lossy()) }
-  }
-
-  reader.finish()
-  pieces.join(" ")
+  events_in(stream, has_end_mark: true)
+    .filter_map(event => if event.action is :write(payload) { payload.utf8_lossy() } else { none })
+    .join(" ")
 }
 
 test "jobs that write at the same time take turns, however fast the pipe is" {
