@@ -6,10 +6,11 @@ It needs 8,000 processes and 17,000 open files, and would upset the timing of th
 import os
 import pathlib
 import signal
-import subprocess
-import time
+import sys
 
-PROGRAM = os.environ["PROGRAM"]
+sys.path.insert(0, str(pathlib.Path(__file__).resolve().parents[1] / "test"))
+from helpers import start, viewed, wait_until
+
 AT_ONCE, LINES = 8000, 9000
 
 
@@ -18,14 +19,12 @@ def every_line_is_in_the_stream_in_time(stop, setup):
     os.mkdir(marks)
     job = f"q: {setup}; echo hi; : > {marks}/$$; exec sleep 200\n"
     pathlib.Path("list").write_text(job * LINES)
-    with subprocess.Popen([PROGRAM, "run", "list", "--jobs", str(AT_ONCE), "-o", "s"]) as running:
-        deadline = time.monotonic() + 150
-        while len(os.listdir(marks)) < AT_ONCE and time.monotonic() < deadline:
-            time.sleep(0.2)
+    with start("run", "list", "--jobs", str(AT_ONCE), "-o", "s", stderr=None) as running:
+        wait_until(lambda: len(os.listdir(marks)) >= AT_ONCE, seconds=150, pause=0.2)
         running.send_signal(stop)
         assert running.wait(5) == -stop
 
-    shown = subprocess.run([PROGRAM, "view", "s"], capture_output=True, text=True).stdout.splitlines()
+    shown = viewed(3)
     assert sorted(shown[:AT_ONCE]) == sorted(f"[{job} q out] hi" for job in range(1, AT_ONCE + 1))
     assert shown[AT_ONCE:] == [f"[{job} q unfinished] no exit frame" for job in range(1, LINES + 1)], len(shown)
 

@@ -3,40 +3,22 @@
 import os
 import pathlib
 import signal
-import subprocess
 import time
 
-PROGRAM = os.environ["PROGRAM"]
-PIPE = subprocess.PIPE
+from helpers import start, viewed, wait_until
 
 
-def wait_until(is_so):
-    deadline = time.monotonic() + 60
-    while not is_so():
-        assert time.monotonic() < deadline
-        time.sleep(0.005)
-
-
-# This script may itself have been started with SIGINT ignored.
-def start(lines, *options):
+def start_all(lines, *options):
     pathlib.Path("list").write_text("".join(f"{line}\n" for line in lines))
-    words = [PROGRAM, "run", "list", "--jobs", str(len(lines)), *options]
-    heed_ctrl_c = lambda: signal.signal(signal.SIGINT, signal.SIG_DFL)
-    return subprocess.Popen(words, stdout=PIPE, stderr=PIPE, preexec_fn=heed_ctrl_c)
-
-
-def viewed(exit_code):
-    shown = subprocess.run([PROGRAM, "view", "s"], capture_output=True, text=True, timeout=60)
-    assert shown.returncode == exit_code, shown.stderr
-    return shown.stdout.splitlines()
+    return start("run", "list", "--jobs", str(len(lines)), *options)
 
 
 def nothing_more_starts_after_a_signal():
     for count, stop in [(500, signal.SIGINT), (5000, signal.SIGINT), (5000, signal.SIGUSR1)]:
         marks = f"marks-{count}-{stop.name}"
         os.mkdir(marks)
-        with start([f"q: echo hi; : > {marks}/$$; sleep 9"] * count, "-o", "s") as running:
-            wait_until(lambda: len(os.listdir(marks)) >= 20)
+        with start_all([f"q: echo hi; : > {marks}/$$; sleep 9"] * count, "-o", "s") as running:
+            wait_until(lambda: len(os.listdir(marks)) >= 20, seconds=60)
 
             # The pause lets those that have started be counted.
             running.send_signal(signal.SIGSTOP)
@@ -55,7 +37,7 @@ def nothing_more_starts_after_a_signal():
 
 def a_timeout_takes_effect_while_others_start():
     lines = ["slow: sleep 2; echo late", "prompt: sleep 0.2; exit 3"] + ["q: true"] * 5000
-    with start(lines, "--timeout", "1", "-o", "s") as running:
+    with start_all(lines, "--timeout", "1", "-o", "s") as running:
         assert running.wait(60) == 4
     others = [line for line in viewed(1) if not line.endswith(" q exit] 0")]
     assert others == ["[2 prompt exit] 3", "[1 slow unfinished] no exit frame"], others
@@ -66,7 +48,7 @@ def check_output_is_prompt(crowd):
     ticking = "clock: until test -e enough; do date +%s.%N; sleep 0.1; done"
     lines = [ticking, *crowd, "last: touch enough"]
     delays = []
-    with start(lines) as running, subprocess.Popen([PROGRAM, "view"], stdin=running.stdout, stdout=PIPE) as viewer:
+    with start_all(lines) as running, start("view", stdin=running.stdout, bufsize=-1) as viewer:
         for line in viewer.stdout:
             if line.startswith(b"[1 clock out]"):
                 delays.append(time.time() - float(line.split()[-1]))

@@ -6,22 +6,11 @@ import random
 import resource
 import select
 import signal
-import subprocess
 import time
 
-PROGRAM = os.environ["PROGRAM"]
-PIPE = subprocess.PIPE
+from helpers import QUIET_SUCCESS, run, start, viewed, wait_until
 
-
-def run(*arguments, given="", **options):
-    done = subprocess.run([PROGRAM, *arguments], input=given.encode(), capture_output=True, timeout=60, **options)
-    return done.returncode, done.stdout.decode(), done.stderr.decode()
-
-
-def viewed(exit_code, *options):
-    code, shown, _ = run("view", *options, "s")
-    assert code == exit_code, (code, shown)
-    return shown.splitlines()
+QUIET_FAILURE = (4, b"", "")
 
 
 def each_job_has_its_output_and_its_exit_code():
@@ -33,7 +22,7 @@ def each_job_has_its_output_and_its_exit_code():
         "late: echo first; (sleep 0.6; echo later) &\n"
         "crash: printf half; kill -KILL $$\n"
     )
-    assert run("run", "build.jobs", "--jobs", "1", "-o", "s") == (4, "", "")
+    assert run("run", "build.jobs", "--jobs", "1", "-o", "s") == QUIET_FAILURE
     assert viewed(0) == [
         "[1 compile out] main.c ... ok", "[1 compile exit] 0",
         "[2 test:unit err] FAIL: net", "[2 test:unit exit] 3",
@@ -48,7 +37,7 @@ def jobs_share_a_name_and_get_no_input():
         "w: until test -e a; do sleep 0.05; done; sleep 0.2; echo two\n"
         "next: cat; echo three; touch b\n"
     )
-    assert run("run", "build.jobs", "--jobs", "2", "-o", "s", given="not for the jobs\n") == (0, "", "")
+    assert run("run", "build.jobs", "--jobs", "2", "-o", "s", given="not for the jobs\n") == QUIET_SUCCESS
     assert viewed(0) == [
         "[2 w out] two", "[2 w exit] 0", "[3 next out] three", "[3 next exit] 0", "[1 w out] one done", "[1 w exit] 0",
     ]
@@ -56,19 +45,19 @@ def jobs_share_a_name_and_get_no_input():
 
 def a_bad_line_starts_nothing():
     code, printed, message = run("run", "-o", "refused", given="first: touch made\n\nmake all\n")
-    assert (code, printed) == (2, "") and "line 3" in message
+    assert (code, printed) == (2, b"") and "line 3" in message
     assert not os.path.exists("made") and not os.path.exists("refused")
 
 
 def a_job_gets_the_folder_and_the_whole_environment():
     variables = {b"API_TOKEN": b"secret", b"STET_FLAVOR": b"plain", b"LATIN": b"caf\xe9"}
     given = "a: echo $API_TOKEN $STET_FLAVOR $LATIN; pwd -P; yes | head -1"
-    assert run("run", "-o", "s", given=given, env={**os.environb, **variables}) == (0, "", "")
+    assert run("run", "-o", "s", given=given, env={**os.environb, **variables}) == QUIET_SUCCESS
     assert viewed(0) == ["[1 a out] secret plain caf\\xe9", f"[1 a out] {os.getcwd()}", "[1 a out] y", "[1 a exit] 0"]
 
 
 def a_job_that_closes_its_output_runs_on():
-    assert run("run", "-o", "s", given="a: exec >&- 2>&-; sleep 0.3; exit 7") == (4, "", "")
+    assert run("run", "-o", "s", given="a: exec >&- 2>&-; sleep 0.3; exit 7") == QUIET_FAILURE
     assert viewed(0) == ["[1 a exit] 7"]
 
 
@@ -76,8 +65,8 @@ def view_follows_a_build_however_the_pipe_is_named():
     os.mkfifo("pipe")
     pathlib.Path("live.jobs").write_text("a: echo waiting; until rm seen 2>&-; do sleep 0.02; done\n")
     for writer in ["> pipe", "-o pipe", "-o /dev/stdout > pipe", "-o /dev/fd/3 3> pipe"]:
-        running = subprocess.Popen(f'exec "$PROGRAM" run live.jobs {writer}', shell=True)
-        with running, subprocess.Popen([PROGRAM, "view", "pipe"], stdout=PIPE, bufsize=0) as viewer:
+        running = start("run", "live.jobs", tail=writer)
+        with running, start("view", "pipe") as viewer:
             is_shown = select.select([viewer.stdout], [], [], 30)[0]
             pathlib.Path("seen").touch()
             assert is_shown and viewer.stdout.readall() == b"[1 a out] waiting\n[1 a exit] 0\n", writer
@@ -88,7 +77,7 @@ def more_jobs_are_asked_for_than_files_can_be_open():
     jobs = range(1, 501)
     given = "".join(f"j{job}: sleep 0.1; echo {job}\n" for job in jobs)
     few_files = lambda: resource.setrlimit(resource.RLIMIT_NOFILE, (128, 128))
-    assert run("run", "--jobs", "500", "-o", "s", given=given, preexec_fn=few_files) == (0, "", "")
+    assert run("run", "--jobs", "500", "-o", "s", given=given, prepare=few_files) == QUIET_SUCCESS
     assert sorted(viewed(0)) == sorted(f"[{job} j{job} {end}" for job in jobs for end in [f"out] {job}", "exit] 0"])
 
 
@@ -97,12 +86,13 @@ def a_slow_reader_makes_the_jobs_wait_and_loses_nothing():
     pathlib.Path("burst").write_bytes(burst)
     small = "".join("small: head -c 30000 burst; echo >> ended\n" for _ in range(200))
     pathlib.Path("slow.jobs").write_text("loud: cat burst; touch loud\nerr: cat burst >&2; touch loud\n" + small)
-    with subprocess.Popen([PROGRAM, "run", "slow.jobs"], stdout=PIPE) as running:
+    with start("run", "slow.jobs") as running:
         time.sleep(1.5)
         ended = pathlib.Path("ended")
         assert not os.path.exists("loud") and (not ended.exists() or len(ended.read_text()) < 30)
-        subprocess.run([PROGRAM, "unpack", "--into", "slow"], stdin=running.stdout, stdout=PIPE, check=True)
-    assert running.returncode == 0
+        with start("unpack", "--into", "slow", stdin=running.stdout) as unpacking:
+            unpacking.communicate()
+    assert (running.returncode, unpacking.returncode) == (0, 0)
     assert pathlib.Path("slow/1-loud.out").read_bytes() == pathlib.Path("slow/2-err.err").read_bytes() == burst
     assert all(pathlib.Path(f"slow/{job}-small.out").read_bytes() == burst[:30000] for job in range(3, 203))
 
@@ -116,7 +106,7 @@ def is_running(pid_file):
 
 def what_a_job_leaves_in_its_group_is_killed_as_it_ends():
     given = "a: sleep 30 >&- 2>&- & echo $! > left\nb: sleep 0.3; ! grep -s '^State:.[RS]' /proc/$(cat left)/status"
-    assert run("run", "--jobs", "1", "-o", "s", given=given) == (0, "", "")
+    assert run("run", "--jobs", "1", "-o", "s", given=given) == QUIET_SUCCESS
 
 
 def a_job_that_times_out_has_a_second_to_stop_and_no_exit_code():
@@ -128,9 +118,9 @@ def a_job_that_times_out_has_a_second_to_stop_and_no_exit_code():
         "escaped: setsid sleep 30 & echo $! > escaped\n"
         "paused: kill -STOP $$\n"
     )
-    start = time.monotonic()
-    assert run("run", "--jobs", "6", "--timeout", "1", "-o", "s", given=given) == (4, "", "")
-    assert 2 <= time.monotonic() - start < 10
+    began = time.monotonic()
+    assert run("run", "--jobs", "6", "--timeout", "1", "-o", "s", given=given) == QUIET_FAILURE
+    assert 2 <= time.monotonic() - began < 10
     assert is_running("escaped")
     os.kill(int(pathlib.Path("escaped").read_text()), signal.SIGKILL)
     assert os.path.exists("cleaned") and not is_running("deaf") and not is_running("holder")
@@ -145,7 +135,7 @@ def a_blocked_reader_delays_no_timeout_and_costs_no_exit_code():
         "loud: echo $$ > pid; trap '' TERM; i=0; while :; do i=$((i+1)); printf '%0999d\\n' $i; echo $i >> count; done\n"
         "brief: for i in 1 2 3 4 5 6 7 8; do sleep 0.05; echo $i; done; exit 5\n"
     )
-    with subprocess.Popen([PROGRAM, "run", "blocked.jobs", "--timeout", "2"], stdout=PIPE) as running:
+    with start("run", "blocked.jobs", "--timeout", "2") as running:
         time.sleep(4.5)
         was_running = is_running("pid")
         pathlib.Path("s").write_bytes(running.stdout.read())
@@ -158,8 +148,8 @@ def a_blocked_reader_delays_no_timeout_and_costs_no_exit_code():
 
 def a_stopped_job_makes_room_once_its_group_is_empty():
     given = "a: sleep 30 >&- 2>&- & sleep 30\n" * 3 + "b: true"
-    assert run("run", "--jobs", "1", "--timeout", "1", "-o", "s", given=given) == (4, "", "")
-    seconds, line = run("view", "--times", "s")[1].split(maxsplit=1)
+    assert run("run", "--jobs", "1", "--timeout", "1", "-o", "s", given=given) == QUIET_FAILURE
+    seconds, line = viewed(1, "--times")[0].split(maxsplit=1)
     assert line.startswith("[4 b exit] 0") and 3 <= float(seconds) < 6, seconds
 
 
@@ -168,7 +158,7 @@ def a_job_that_fails_or_times_out_is_tried_again():
         "flaky: test -e tried || { touch tried; printf 'no luck'; exit 1; }; echo ok\n"
         "hang: trap 'echo bye; exit 0' TERM; echo waiting; sleep 30 & wait\n"
     )
-    assert run("run", "--jobs", "1", "--timeout", "1", "--retries", "1", "-o", "s", given=given) == (4, "", "")
+    assert run("run", "--jobs", "1", "--timeout", "1", "--retries", "1", "-o", "s", given=given) == QUIET_FAILURE
     assert viewed(1) == [
         "[1 flaky out, no newline] no luck", "[1 flaky exit] 1", "[2 flaky out] ok", "[2 flaky exit] 0",
         "[3 hang out] waiting", "[3 hang out] bye", "[4 hang out] waiting", "[4 hang out] bye",
@@ -176,7 +166,7 @@ def a_job_that_fails_or_times_out_is_tried_again():
     ]
 
     given = "check: test ! -e made && test ! -e refused\nthird try: echo x >> tries; test $(wc -l < tries) -eq 3\n"
-    assert run("run", "--retries", "2", "-o", "s", given=given) == (0, "", "")
+    assert run("run", "--retries", "2", "-o", "s", given=given) == QUIET_SUCCESS
 
 
 def only_the_tries_that_failed_are_shown():
@@ -185,15 +175,15 @@ def only_the_tries_that_failed_are_shown():
         "flaky: test -e once || { touch once; printf 'no luck'; exit 1; }; echo ok\n"
         "broken: echo 'FAIL: net' >&2; exit 3\n"
     )
-    assert run("run", "--jobs", "1", "--retries", "1", "-o", "s", given=given) == (4, "", "")
+    assert run("run", "--jobs", "1", "--retries", "1", "-o", "s", given=given) == QUIET_FAILURE
     assert viewed(0, "--failed") == [
         "[2 flaky out, no newline] no luck", "[2 flaky exit] 1",
         "[4 broken err] FAIL: net", "[4 broken exit] 3", "[5 broken err] FAIL: net", "[5 broken exit] 3",
     ]
 
     given = "  # old: exit 1\n\t# a note\nstep #1: echo warning >&2\n  build: printf done\n"
-    assert run("run", "-o", "s", given=given) == (0, "", "")
-    assert run("view", "--failed", "s") == (0, "", "")
+    assert run("run", "-o", "s", given=given) == QUIET_SUCCESS
+    assert run("view", "--failed", "s") == QUIET_SUCCESS
 
 
 def the_last_words_of_a_job_that_hung_are_shown_with_the_failures():
@@ -202,7 +192,7 @@ def the_last_words_of_a_job_that_hung_are_shown_with_the_failures():
         "test: echo 'FAIL: net' >&2; printf 'waiting for lock'; sleep 9\n"
         "last: echo oops; exit 3\n"
     )
-    assert run("run", "--jobs", "1", "--timeout", "1", "-o", "s", given=given) == (4, "", "")
+    assert run("run", "--jobs", "1", "--timeout", "1", "-o", "s", given=given) == QUIET_FAILURE
     assert viewed(1, "--failed") == [
         "[2 test err] FAIL: net", "[2 test out, no newline] waiting for lock",
         "[3 last out] oops", "[3 last exit] 3", "[2 test unfinished] no exit frame",
@@ -215,12 +205,10 @@ def busy_jobs_take_turns():
     pathlib.Path("turns.jobs").write_text(
         "a: cat a.txt; touch a.done\nb: until test -e a.done; do sleep 0.02; done; cat b.txt; touch b.done\n"
     )
-    with subprocess.Popen([PROGRAM, "run", "turns.jobs", "--turn", "64"], stdout=PIPE) as running:
-        deadline = time.monotonic() + 10
-        while not os.path.exists("b.done") and time.monotonic() < deadline:
-            time.sleep(0.05)
+    with start("run", "turns.jobs", "--turn", "64") as running:
+        wait_until(pathlib.Path("b.done").exists)
         pathlib.Path("s").write_bytes(running.stdout.read())
-    turns = "".join(line[-1] for line in run("view", "--as-sent", "s")[1].splitlines() if " out] " in line)
+    turns = "".join(line[-1] for line in viewed(0, "--as-sent") if " out] " in line)
     assert turns.strip("a") == "ba" * 499 + "b", turns
 
 

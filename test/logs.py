@@ -6,33 +6,9 @@ import pathlib
 import subprocess
 import time
 
-PROGRAM = os.environ["PROGRAM"]
+from helpers import QUIET_SUCCESS, run, start, viewed, wait_until
+
 LOG = pathlib.Path("s")
-
-
-# `writer` is the rest of a shell's line, such as `-o s`.
-def start(job, writer):
-    running = subprocess.Popen(
-        f'exec "$PROGRAM" run {writer}', shell=True, text=True, stdin=subprocess.PIPE, stderr=subprocess.PIPE
-    )
-    running.stdin.write(job)
-    running.stdin.close()
-    return running
-
-
-def ending(running):
-    with running:
-        return running.wait(60), running.stderr.read()
-
-
-def run(job, writer):
-    return ending(start(job, writer))
-
-
-def viewed(exit_code):
-    shown = subprocess.run([PROGRAM, "view", LOG], capture_output=True, text=True, timeout=60)
-    assert shown.returncode == exit_code, shown
-    return shown.stdout.splitlines()
 
 
 # The build goes on once the block has ended, and has to leave a whole log.
@@ -40,17 +16,15 @@ def viewed(exit_code):
 def run_under_way(writer):
     pathlib.Path("go").unlink(missing_ok=True)
     LOG.write_text("")
-    running = start("first: echo before; until test -e go; do sleep 0.02; done; echo after", writer)
-    try:
-        deadline = time.monotonic() + 30
-        while b"before" not in LOG.read_bytes():
-            assert time.monotonic() < deadline
-            time.sleep(0.01)
-        yield
-    finally:
-        pathlib.Path("go").touch()
-        ended = ending(running)
-    assert ended == (0, "") and viewed(0) == ["[1 first out] before", "[1 first out] after", "[1 first exit] 0"]
+    pathlib.Path("list").write_text("first: echo before; until test -e go; do sleep 0.02; done; echo after")
+    with start("run", "list", tail=writer) as running:
+        try:
+            wait_until(lambda: b"before" in LOG.read_bytes())
+            yield
+        finally:
+            pathlib.Path("go").touch()
+        assert (running.wait(60), running.stderr.read()) == (0, b"")
+    assert viewed(0) == ["[1 first out] before", "[1 first out] after", "[1 first exit] 0"]
 
 
 def a_second_run_is_refused_however_the_file_is_named():
@@ -62,7 +36,7 @@ def a_second_run_is_refused_however_the_file_is_named():
         with run_under_way(first):
             before = LOG.read_bytes()
             for second in seconds:
-                code, message = run("second: touch ran", second)
+                code, _, message = run("run", tail=second, given="second: touch ran")
                 assert code == 2 and "another run" in message, (first, second, code, message)
                 assert LOG.read_bytes() == before and not os.path.exists("ran")
             assert viewed(3) == ["[1 first out] before", "[1 first unfinished] no exit frame"]
@@ -73,30 +47,30 @@ def a_second_run_is_refused_however_the_file_is_named():
 
 def a_job_cannot_start_a_run_over_its_own_log():
     job = """first: echo before; echo 'second: touch ran' | "$PROGRAM" run -o ./s 2>&-; echo "second run: $?" """
-    assert run(job, "-o s") == (0, "") and not os.path.exists("ran")
+    assert run("run", "-o", "s", given=job) == QUIET_SUCCESS and not os.path.exists("ran")
     assert viewed(0) == ["[1 first out] before", "[1 first out] second run: 2", "[1 first exit] 0"]
 
 
 def the_file_is_free_once_a_run_is_killed_though_its_jobs_live_on():
     job = "a: (until test -e done; do sleep 0.02; done) & kill -KILL $PPID"
-    assert run(job, "-o s")[0] == -9
-    again = run("b: true", "-o s")
+    assert run("run", "-o", "s", given=job).exit_code == -9
+    again = run("run", "-o", "s", given="b: true")
     pathlib.Path("done").touch()
     time.sleep(0.2)
-    assert again == (0, "") and viewed(0) == ["[1 b exit] 0"]
+    assert again == QUIET_SUCCESS and viewed(0) == ["[1 b exit] 0"]
 
 
 def a_run_whose_file_is_changed_says_so():
     for change in [": > s", "truncate -s -1 s", "echo >> s", "rm s", "echo new > t; mv t s"]:
         for job in [f"a: echo one; sleep 0.1; {change}; sleep 0.1; echo two", f"a: sleep 0.1; {change}"]:
-            code, message = run(job, "-o s")
+            code, _, message = run("run", "-o", "s", given=job)
             assert code == 2 and 'jobmux: "s": ' in message, (job, code, message)
 
 
 # Checking the size and then writing at an offset would often cover these up.
 def a_change_between_two_busy_writes_is_noticed():
     for change in [": > s", "echo >> s"] * 10:
-        code, message = run(f"loud: seq 200000 & sleep 0.002; {change}; wait", "-o s --turn 64")
+        code, _, message = run("run", "-o", "s", "--turn", "64", given=f"loud: seq 200000 & sleep 0.002; {change}; wait")
         assert code == 2 and 'jobmux: "s": ' in message, (change, code, message)
 
 
@@ -104,14 +78,15 @@ def devices_and_pipes_can_be_shared():
     os.mkfifo("pipe")
     reader = os.open("pipe", os.O_RDWR)
     for writer in ["-o /dev/null", "> /dev/null", "-o pipe", "> pipe"]:
-        assert run(f"""a: echo 'b: true' | "$PROGRAM" run {writer}""", writer) == (0, ""), writer
+        assert run("run", tail=writer, given=f"""a: echo 'b: true' | "$PROGRAM" run {writer}""") == QUIET_SUCCESS, writer
     os.close(reader)
 
 
 def a_file_that_is_a_standard_stream_keeps_what_it_had():
     for writer in [">> s", "-o /dev/stdout >> s", "-o /dev/stderr 2>> s"]:
         LOG.write_text("old\n")
-        assert run("a: true", writer) == (0, "") and LOG.read_bytes().startswith(b"old\nJMX2"), writer
+        assert run("run", tail=writer, given="a: true") == QUIET_SUCCESS, writer
+        assert LOG.read_bytes().startswith(b"old\nJMX2"), writer
 
     assert subprocess.run('{ rm s; echo "a: true" | "$PROGRAM" run; } > s', shell=True).returncode == 0
 

@@ -1,25 +1,20 @@
 #!/usr/bin/env python3
 """Changes each of $PROGRAM's files in each way, on a real disk, while it's unpacking."""
 import itertools
-import json
 import os
 import pathlib
-import subprocess
-import time
 
-PROGRAM = os.environ["PROGRAM"]
+from helpers import run, sample, start, wait_until
+
 SAMPLES = [
-    {"at": 0, "job": "a", "out": "one\n"},
-    {"at": 1, "job": "a", "out": "PAUSE\n"},
-    {"at": 1, "job": "a", "err": "oops\n"},
-    {"at": 1, "job": "a", "exit": 0},
+    sample(0, "a", out="one\n"),
+    sample(1, "a", out="PAUSE\n"),
+    sample(1, "a", err="oops\n"),
+    sample(1, "a", exit=0),
 ]
-STREAM = subprocess.run(
-    [PROGRAM, "pack"],
-    input="".join(json.dumps(sample) + "\n" for sample in SAMPLES).encode(),
-    stdout=subprocess.PIPE,
-    check=True,
-).stdout
+PACKED = run("pack", given=b"".join(SAMPLES))
+assert PACKED.exit_code == 0, PACKED
+STREAM = PACKED.out
 PAUSE = STREAM.index(b"PAUSE")
 
 
@@ -59,13 +54,9 @@ def unpack_stops_and_touches_nothing(change, role):
     case = f"{change.__name__}-{role}"
     folder, mine = pathlib.Path(case), pathlib.Path(f"{case}.mine")
     file = folder / f"1-a.{role}"
-    pipes = {"stdin": subprocess.PIPE, "stdout": subprocess.PIPE, "stderr": subprocess.PIPE}
-    with subprocess.Popen([PROGRAM, "unpack", "--into", folder], bufsize=0, **pipes) as unpacking:
+    with start("unpack", "--into", folder) as unpacking:
         unpacking.stdin.write(STREAM[:PAUSE])
-        deadline = time.monotonic() + 30
-        while contents(folder / "1-a.out") != b"one\n":
-            assert time.monotonic() < deadline, case
-            time.sleep(0.01)
+        wait_until(lambda: contents(folder / "1-a.out") == b"one\n")
 
         mine.write_bytes(b"m" * file.stat().st_size)
         change(file, mine)

@@ -1,21 +1,15 @@
 #!/usr/bin/env python3
 """Checks when $PROGRAM's pack goes by the clock, with real pipes and files."""
-import json
 import os
 import pathlib
 import select
 import subprocess
 import time
 
-PROGRAM = os.environ["PROGRAM"]
-PIPE = subprocess.PIPE
+from helpers import PIPE, sample
 
 
-def sample(at, job, **fields):
-    return json.dumps({"at": at, "job": job, **fields}).encode() + b"\n"
-
-
-def start(command, **streams):
+def start_shell(command, **streams):
     return subprocess.Popen(command, shell=True, bufsize=0, **streams)
 
 
@@ -36,7 +30,7 @@ def a_hung_build_shows_its_last_line_however_the_pipes_are_named():
     later = sample(0, "a", out="got it\n")
     for way in ways:
         command = way.replace("PACK", '"$PROGRAM" pack').replace("VIEW", '"$PROGRAM" view')
-        with start(command, stdout=PIPE) as viewer:
+        with start_shell(command, stdout=PIPE) as viewer:
             with open("samples", "wb", buffering=0) as samples:
                 samples.write(sample(0, "a", out="waiting for lock\n") + later[:20])
                 assert next_line(viewer) == b"[1 a out] waiting for lock\n", way
@@ -48,7 +42,7 @@ def a_hung_build_shows_its_last_line_however_the_pipes_are_named():
 
 def a_flood_with_no_whole_sample_is_a_pause():
     for filler in [b"\n", b" "]:
-        with start('"$PROGRAM" pack | "$PROGRAM" view', stdin=PIPE, stdout=PIPE) as viewer:
+        with start_shell('"$PROGRAM" pack | "$PROGRAM" view', stdin=PIPE, stdout=PIPE) as viewer:
             viewer.stdin.write(sample(0, "a", out="waiting for lock\n"))
             deadline = time.monotonic() + 5
             while not select.select([viewer.stdout], [], [], 0)[0]:
@@ -64,7 +58,7 @@ def samples_in_a_file_pack_the_same_for_a_slow_reader():
     pack = '"$PROGRAM" pack --rate 200 --turn 64'
     expected = subprocess.run(f"{pack} many", shell=True, stdout=PIPE, check=True).stdout
     for way in ["PACK many", "PACK < many", "PACK <> many", "{ read blank; PACK; } < many"]:
-        with start(way.replace("PACK", pack), stdout=PIPE) as packing:
+        with start_shell(way.replace("PACK", pack), stdout=PIPE) as packing:
             stream = b""
             for _ in range(2):
                 time.sleep(0.4)

@@ -1,7 +1,6 @@
 #!/usr/bin/env python3
 """Checks $PROGRAM against a second reading of the stream format in README.md, over real pipes."""
 import itertools
-import json
 import os
 import pathlib
 import select
@@ -9,7 +8,8 @@ import socket
 import subprocess
 import zlib
 
-PROGRAM = os.environ["PROGRAM"]
+from helpers import PROGRAM, run, sample, start
+
 END = b""
 
 
@@ -31,17 +31,8 @@ def framed(bodies):
     return parts
 
 
-def run(*arguments, given):
-    return subprocess.run([PROGRAM, *arguments], input=given, capture_output=True, timeout=60)
-
-
 # Job 2 takes over job 1's three numbers, and leaves a half line of its own.
-SAMPLES = [
-    {"at": 0, "job": "a", "out": "half"},
-    {"at": 0, "job": "a", "exit": -9},
-    {"at": 300, "job": "b", "err": "line\nrest"},
-]
-SAMPLE_LINES = "".join(json.dumps(sample) + "\n" for sample in SAMPLES)
+SAMPLES = sample(0, "a", out="half") + sample(0, "a", exit=-9) + sample(300, "b", err="line\nrest")
 FRAMES = [
     (0, 0, 1, "out", b"Oa"), (1, 0, 1, "err", b"Oa"), (2, 0, 1, "exit", b"Oa"), (0, 0, 1, "out", b"Whalf"),
     (0, 0, 1, "out", b"C"), (1, 0, 1, "err", b"C"), (2, 0, 1, "exit", b"X\x11"),
@@ -53,22 +44,22 @@ PARTS = framed(BODIES + [END])
 
 
 def pack_writes_the_documented_bytes():
-    packed = run("pack", given=SAMPLE_LINES.encode())
-    assert (packed.returncode, packed.stdout) == (0, b"".join(PARTS)), packed
+    packed = run("pack", given=SAMPLES)
+    assert (packed.exit_code, packed.out) == (0, b"".join(PARTS)), packed
 
 
 def pack_never_writes_to_its_samples_however_they_are_reached():
     readers = ["PACK samples", "PACK < samples", "PACK <> samples", "{ read blank; PACK; } < samples"]
     writers = ["-o FILE", ">> FILE", "1<> FILE", "-o /dev/stdout >> FILE"]
     samples, stream = pathlib.Path("samples"), pathlib.Path("stream")
-    samples.write_text("\n" + SAMPLE_LINES)
+    samples.write_bytes(b"\n" + SAMPLES)
     os.link("samples", "hard")
     os.symlink("samples", "soft")
     for reader, writer, file in itertools.product(readers, writers, ["samples", "hard", "soft", "stream"]):
         stream.write_bytes(b"")
         command = reader.replace("PACK", '"$PROGRAM" pack ' + writer.replace("FILE", file))
         exit_code = subprocess.run(command, shell=True, stderr=subprocess.DEVNULL).returncode
-        assert samples.read_bytes() == f"\n{SAMPLE_LINES}".encode(), command
+        assert samples.read_bytes() == b"\n" + SAMPLES, command
         expected = (0, b"".join(PARTS)) if file == "stream" else (2, b"")
         assert (exit_code, stream.read_bytes()) == expected, command
 
@@ -76,7 +67,7 @@ def pack_never_writes_to_its_samples_however_they_are_reached():
 def pack_may_read_and_write_one_socket():
     ours, its = socket.socketpair()
     with ours, its:
-        ours.sendall(SAMPLE_LINES.encode())
+        ours.sendall(SAMPLES)
         ours.shutdown(socket.SHUT_WR)
         assert subprocess.run([PROGRAM, "pack"], stdin=its, stdout=its, timeout=60).returncode == 0
         its.close()
@@ -84,14 +75,14 @@ def pack_may_read_and_write_one_socket():
 
 
 def pack_does_not_overwrite_samples_that_a_script_has_begun_to_read():
-    pathlib.Path("headed").write_text("a heading\n" + SAMPLE_LINES)
+    pathlib.Path("headed").write_bytes(b"a heading\n" + SAMPLES)
     packed = subprocess.run('{ read heading; "$PROGRAM" pack -o headed; } < headed', shell=True)
-    assert pathlib.Path("headed").read_bytes() == f"a heading\n{SAMPLE_LINES}".encode()
+    assert pathlib.Path("headed").read_bytes() == b"a heading\n" + SAMPLES
     assert packed.returncode == 2
 
 
 def view_follows_a_pipe_that_stays_open():
-    with subprocess.Popen([PROGRAM, "view"], stdin=subprocess.PIPE, stdout=subprocess.PIPE, bufsize=0) as viewer:
+    with start("view") as viewer:
         viewer.stdin.write(b"".join(PARTS[:-1]))
         for line in [b"[1 a out, no newline] half\n", b"[1 a exit] -9\n", b"[2 b err] line\n"]:
             assert select.select([viewer.stdout], [], [], 30)[0], f"still waiting for {line}"
@@ -104,9 +95,9 @@ def view_follows_a_pipe_that_stays_open():
 def pack_holds_nothing_back_from_a_pipe_however_it_is_named():
     os.mkfifo("pipe")
     for writer in ["> pipe", "-o pipe", "-o /dev/stdout > pipe", "-o /dev/fd/3 3> pipe"]:
-        packing = subprocess.Popen(f'exec "$PROGRAM" pack {writer}', shell=True, stdin=subprocess.PIPE, bufsize=0)
+        packing = start("pack", tail=writer)
         with packing, open("pipe", "rb", buffering=0) as pipe:
-            packing.stdin.write(SAMPLE_LINES.encode())
+            packing.stdin.write(SAMPLES)
             first_job, arrived = b"".join(PARTS[:8]), b""
             while arrived != first_job:
                 assert select.select([pipe], [], [], 30)[0], f"still waiting for {writer}"
@@ -121,8 +112,8 @@ def a_lost_exit_frame_leaves_its_job_unfinished():
     exit_part = 7
     unpacked = run("unpack", "--into", "lost", given=b"".join(PARTS[:exit_part] + PARTS[exit_part + 1:]))
     offset = len(b"".join(PARTS[:exit_part]))
-    assert (unpacked.returncode, unpacked.stdout) == (3, b"1 a: unfinished\n"), unpacked
-    assert unpacked.stderr.decode() == f"jobmux: at byte {offset}: a frame is damaged or missing\n"
+    assert (unpacked.exit_code, unpacked.out) == (3, b"1 a: unfinished\n"), unpacked
+    assert unpacked.err == f"jobmux: at byte {offset}: a frame is damaged or missing\n"
     with open("lost/1-a.exit") as status, open("lost/1-a.out") as out:
         assert (status.read(), out.read()) == ("unfinished\n", "half")
 
@@ -130,9 +121,9 @@ def a_lost_exit_frame_leaves_its_job_unfinished():
 def reading_stops_at_a_frame_whose_open_was_dropped_before_the_checksums():
     kept = framed(BODIES[:4] + BODIES[10:] + [END])
     shown = run("view", given=b"".join(kept))
-    assert (shown.returncode, shown.stdout) == (3, b"[1 a out, no newline] half\n[1 a unfinished] no exit frame\n")
+    assert (shown.exit_code, shown.out) == (3, b"[1 a out, no newline] half\n[1 a unfinished] no exit frame\n")
     offset = len(b"".join(kept[:5]))
-    assert shown.stderr.decode() == f"jobmux: at byte {offset}: a frame uses another channel's number\n"
+    assert shown.err == f"jobmux: at byte {offset}: a frame uses another channel's number\n"
 
 
 pack_writes_the_documented_bytes()

@@ -2,7 +2,6 @@
 """Sends $PROGRAM real signals, while it waits, works and is blocked."""
 import fcntl
 import itertools
-import json
 import os
 import pathlib
 import signal
@@ -12,34 +11,9 @@ import termios
 import time
 from signal import SIGHUP, SIGINT, SIGPIPE, SIGTERM
 
-PROGRAM = os.environ["PROGRAM"]
-PIPE = subprocess.PIPE
+from helpers import run, sample, start, wait_until
+
 END_MARK_BYTES = 6
-
-
-def sample(at, job, **fields):
-    return json.dumps({"at": at, "job": job, **fields}).encode() + b"\n"
-
-
-def run(*arguments, given=b""):
-    return subprocess.run([PROGRAM, *arguments], input=given, capture_output=True, timeout=60)
-
-
-# This script may itself have been started with some signals ignored.
-def start(*arguments, ignored=None, **streams):
-    def set_signals():
-        for each in [SIGINT, SIGTERM, SIGHUP]:
-            signal.signal(each, signal.SIG_IGN if each == ignored else signal.SIG_DFL)
-
-    streams = {"stdin": PIPE, "stdout": PIPE, "stderr": PIPE, **streams}
-    return subprocess.Popen([PROGRAM, *arguments], bufsize=0, preexec_fn=set_signals, **streams)
-
-
-def wait_until(is_so):
-    deadline = time.monotonic() + 30
-    while not is_so():
-        assert time.monotonic() < deadline
-        time.sleep(0.002)
 
 
 def unread(pipe):
@@ -52,7 +26,7 @@ def feed(pipe, given):
 
 
 HUNG = sample(0, "a", out="ok\ntest_net ... ")
-HUNG_STREAM = run("pack", given=HUNG).stdout[:-END_MARK_BYTES]
+HUNG_STREAM = run("pack", given=HUNG).out[:-END_MARK_BYTES]
 HUNG_VIEW = b"[1 a out] ok\n[1 a out, no newline] test_net ... \n[1 a unfinished] no exit frame\n"
 
 LINES = [f"line {at} {'.' * 80}" for at in range(30_000)]
@@ -174,7 +148,7 @@ def a_reader_that_leaves_ends_a_command_quietly():
 
 
 def nohup_still_works():
-    with start("pack", ignored=SIGHUP) as packing:
+    with start("pack", prepare=lambda: signal.signal(SIGHUP, signal.SIG_IGN)) as packing:
         feed(packing.stdin, HUNG)
         packing.send_signal(SIGHUP)
         stream, _ = packing.communicate(timeout=60)
