@@ -1,51 +1,27 @@
 #!/usr/bin/env python3
-"""Ends $PROGRAM's `run` early in each way, and checks that no job's process outlives it."""
+"""Ends $PROGRAM's `run` early in each way, and checks that it ends in time and no job's process outlives it."""
+import concurrent.futures
 import os
 import pathlib
 import resource
-import signal
-import subprocess
+import tempfile
 import time
-from signal import SIGHUP, SIGINT, SIGPIPE, SIGTERM
+from signal import SIGALRM, SIGHUP, SIGINT, SIGPIPE, SIGQUIT, SIGRTMAX, SIGTERM, SIGUSR1, SIGUSR2, SIGXCPU
 
-PROGRAM = os.environ["PROGRAM"]
-PIPE = subprocess.PIPE
+from helpers import QUIET_SUCCESS, STOPS, run, start, viewed, wait_until
 
-# The second job's shell dies at SIGTERM, and leaves a process that only SIGKILL ends.
+# The second job's shell dies at SIGTERM, and leaves a process that only SIGKILL ends. When it's told to,
+# the third writes more than a pipe holds, and from then on only SIGKILL ends its shell.
 JOBS = (
-    "polite: trap 'echo bye; exit 0' TERM; echo waiting; echo $$ >> groups; sleep 30 & wait\n"
-    "deaf: (trap '' TERM; echo $$ >> groups; sleep 30) & wait\n"
-    "loud: echo $$ >> groups; until test -e shout; do sleep 0.02; done; yes\n"
+    "polite: trap 'echo bye; exit 0' TERM; echo waiting; echo $$ >> groups; sleep 60 & wait\n"
+    "deaf: (trap '' TERM; echo $$ >> groups; sleep 60) & wait\n"
+    "loud: echo $$ >> groups; until test -e shout; do sleep 0.02; done;"
+    " trap '' TERM; head -c 100000 /dev/zero; touch full; yes\n"
     "never: touch started\n"
 )
 STOPPED_VIEW = ["[1 polite out] waiting", "[1 polite out] bye"] + [
     f"[{job} unfinished] no exit frame" for job in ["1 polite", "2 deaf", "3 loud", "4 never"]
 ]
-GROUPS = pathlib.Path("groups")
-
-
-def wait_until(is_so, seconds=30):
-    deadline = time.monotonic() + seconds
-    while not is_so():
-        assert time.monotonic() < deadline
-        time.sleep(0.01)
-
-
-# This script may itself have been started with some signals ignored.
-def start(*arguments, prepare=lambda: None):
-    def set_up():
-        for each in [SIGINT, SIGTERM, SIGHUP, signal.SIGQUIT]:
-            signal.signal(each, signal.SIG_DFL)
-        resource.setrlimit(resource.RLIMIT_CORE, (0, 0))
-        prepare()
-
-    pathlib.Path("build.jobs").write_text(JOBS)
-    pathlib.Path("shout").unlink(missing_ok=True)
-    GROUPS.write_text("")
-    words = [PROGRAM, "run", "build.jobs", "--jobs", "3", "--retries", "1", *arguments]
-    running = subprocess.Popen(words, stdout=PIPE, stderr=PIPE, preexec_fn=set_up)
-    wait_until(lambda: len(GROUPS.read_text().split()) == 3)
-    return running
 
 
 def running_groups():
@@ -58,122 +34,148 @@ def running_groups():
             yield group
 
 
-def check_ends(running, exit_code, seconds=5):
-    assert running.wait(seconds) == exit_code, (running.returncode, exit_code)
-    groups = GROUPS.read_text().split()
-    assert len(groups) == 3 and not os.path.exists("started")
-    wait_until(lambda: set(groups).isdisjoint(running_groups()), seconds=2)
+class Build:
+    """A run of JOBS in a folder of its own, whose first three jobs have started."""
+
+    def __init__(self, writer="", max_file_bytes=None):
+        def set_limits():
+            resource.setrlimit(resource.RLIMIT_CORE, (0, 0))
+            if max_file_bytes:
+                resource.setrlimit(resource.RLIMIT_FSIZE, (max_file_bytes, max_file_bytes))
+
+        self.folder = pathlib.Path(tempfile.mkdtemp(dir="."))
+        os.mkfifo(self.folder / "pipe")
+        (self.folder / "list").write_text(JOBS)
+        (self.folder / "groups").touch()
+        words = ["run", "list", "--jobs", "3", "--retries", "1"]
+        self.process = start(*words, tail=writer, cwd=self.folder, prepare=set_limits)
+        wait_until(lambda: len(self.groups()) == 3)
+
+    def groups(self):
+        return (self.folder / "groups").read_text().split()
+
+    def shout(self):
+        (self.folder / "shout").touch()
+
+    def block(self):
+        self.shout()
+        wait_until((self.folder / "full").exists)
+
+    def check_ends(self, exit_code):
+        assert self.process.wait(5) == exit_code, (self.process, exit_code)
+        check_nothing_is_left([self])
 
 
-def check_stopped_view(stream):
-    shown = subprocess.run([PROGRAM, "view"], input=stream, capture_output=True)
-    assert (shown.returncode, shown.stdout.decode().splitlines()) == (3, STOPPED_VIEW), shown
-
-
-def shout():
-    pathlib.Path("shout").touch()
-    time.sleep(0.3)
+def check_nothing_is_left(builds):
+    for build in builds:
+        assert len(build.groups()) == 3 and not (build.folder / "started").exists(), build.process
+    groups = {group for build in builds for group in build.groups()}
+    wait_until(lambda: groups.isdisjoint(running_groups()), seconds=2)
 
 
 def a_signal_stops_the_jobs_and_keeps_their_stream():
-    for stop, is_saved in [(SIGINT, False), (SIGTERM, True), (SIGHUP, True)]:
-        with start(*["-o", "s"] * is_saved) as running:
-            running.send_signal(stop)
-            check_ends(running, -stop)
-            check_stopped_view(pathlib.Path("s").read_bytes() if is_saved else running.stdout.read())
+    for stop in [SIGINT, SIGTERM, SIGHUP, SIGUSR1, SIGALRM, SIGRTMAX]:
+        is_saved = stop in [SIGTERM, SIGHUP]
+        build = Build("-o s" if is_saved else "")
+        build.process.send_signal(stop)
+        build.check_ends(-stop)
+        stream = (build.folder / "s").read_bytes() if is_saved else build.process.stdout.read()
+        assert viewed(3, stream=stream) == STOPPED_VIEW, stop
 
 
 def a_second_ctrl_c_leaves_nothing_running():
-    with start() as running:
-        running.send_signal(SIGINT)
-        time.sleep(0.4)
-        running.send_signal(SIGINT)
-        check_ends(running, -SIGINT)
+    build = Build()
+    build.process.send_signal(SIGINT)
+    time.sleep(0.4)
+    build.process.send_signal(SIGINT)
+    build.check_ends(-SIGINT)
 
 
-def a_blocked_reader_keeps_nothing_alive():
-    for writer in [[], ["-o", "/dev/stdout"]]:
-        with start(*writer) as running:
-            shout()
-            running.send_signal(SIGTERM)
-            check_ends(running, -SIGTERM)
+def check_ends_quietly_after_its_grace(build, stop, is_repeated):
+    began = time.monotonic()
+    build.process.send_signal(stop)
+    if is_repeated:
+        time.sleep(2)
+        build.process.send_signal(stop)
+    outcome = build.process.wait(30), build.process.stderr.read()
+    seconds = time.monotonic() - began
+    assert outcome == (-stop, b"") and 4 <= seconds < 5, (build.process.args, stop, outcome, seconds)
 
 
-def a_blocked_run_ends_in_time_and_without_a_stack_trace():
-    for stop in [SIGTERM, signal.SIGUSR1, signal.SIGALRM]:
-        with start() as running:
-            shout()
-            running.send_signal(stop)
-            check_ends(running, -stop)
-            assert running.stderr.read() == b""
+# These all run at once. A second signal mustn't put the end off, and only Ctrl-C brings it forward.
+def a_blocked_run_ends_in_time_at_each_signal_that_it_catches():
+    writers = ["", "2>&1", "-o /dev/stdout", "-o pipe 3<> pipe"]
+    cases = [(writer, stop, stop != SIGINT) for writer in writers for stop in STOPS]
+    cases += [("", stop, False) for stop in [SIGTERM, SIGUSR1, SIGUSR2, SIGALRM]]
+    cases += [("-o /dev/stdout", SIGTERM, False)]
+    builds = []
+    for writer, _, _ in cases:
+        builds.append(Build(writer))
+        builds[-1].block()
+
+    with concurrent.futures.ThreadPoolExecutor(len(cases)) as pool:
+        list(pool.map(lambda build, case: check_ends_quietly_after_its_grace(build, *case[1:]), builds, cases))
+    check_nothing_is_left(builds)
+
+
+def the_signals_that_allow_no_grace_leave_nothing_running():
+    for stop in [SIGQUIT, SIGXCPU]:
+        build = Build()
+        build.block()
+        build.process.send_signal(stop)
+        build.check_ends(-stop)
 
 
 def a_reader_that_comes_back_after_a_signal_gets_the_last_words():
-    with start() as running:
-        shout()
-        running.send_signal(SIGINT)
-        time.sleep(1.5)
-        shown = subprocess.run([PROGRAM, "view"], stdin=running.stdout, capture_output=True)
-        check_ends(running, -SIGINT)
-    assert [line for line in shown.stdout.decode().splitlines() if not line.startswith("[3 loud out")] == STOPPED_VIEW
+    build = Build()
+    build.block()
+    build.process.send_signal(SIGINT)
+    time.sleep(1.5)
+    stream = build.process.stdout.read()
+    build.check_ends(-SIGINT)
+    assert [line for line in viewed(3, stream=stream) if not line.startswith("[3 loud out")] == STOPPED_VIEW
 
 
 def a_stream_that_cannot_be_written_stops_the_jobs():
-    with start() as running:
-        running.stdout.close()
-        shout()
-        check_ends(running, -SIGPIPE)
-        assert running.stderr.read() == b""
+    build = Build()
+    build.process.stdout.close()
+    build.shout()
+    build.check_ends(-SIGPIPE)
+    assert build.process.stderr.read() == b""
 
-    small_files = lambda: resource.setrlimit(resource.RLIMIT_FSIZE, (10_000, 10_000))
-    with start("-o", "s", prepare=small_files) as running:
-        shout()
-        check_ends(running, 2)
-        assert running.stderr.read().startswith(b'jobmux: "s": ') and os.path.getsize("s") == 10_000
+    build = Build("-o s", max_file_bytes=10_000)
+    build.shout()
+    build.check_ends(2)
+    assert build.process.stderr.read().startswith(b'jobmux: "s": ') and os.path.getsize(build.folder / "s") == 10_000
 
 
 def a_job_that_finishes_after_the_signal_gets_no_exit_code_and_makes_no_room():
-    given = b"a: trap '' TERM; kill -TERM $PPID; sleep 0.5; echo done\nnever: touch started\n"
-    done = subprocess.run([PROGRAM, "run", "--jobs", "1"], input=given, capture_output=True, timeout=60)
-    assert done.returncode == -SIGTERM and not os.path.exists("started")
-    shown = subprocess.run([PROGRAM, "view"], input=done.stdout, capture_output=True).stdout
-    assert shown == b"[1 a out] done\n[1 a unfinished] no exit frame\n[2 never unfinished] no exit frame\n"
+    given = "a: trap '' TERM; kill -TERM $PPID; sleep 0.5; echo done\nnever: touch started\n"
+    done = run("run", "--jobs", "1", given=given)
+    assert done.exit_code == -SIGTERM and not os.path.exists("started")
+    assert viewed(3, stream=done.out) == [
+        "[1 a out] done", "[1 a unfinished] no exit frame", "[2 never unfinished] no exit frame",
+    ]
 
 
 def a_run_that_is_stopped_inside_another_keeps_its_log():
     given = (
-        b"outer: printf '%s\\n' 'a: printf started; kill -TERM $PPID; exec sleep 8' 'never: touch ran'"
-        b" | /proc/$PPID/exe run --jobs 1 --retries 2 -o inner; test $? -eq 143 && test ! -e ran\n"
+        "outer: printf '%s\\n' 'a: printf started; kill -TERM $PPID; exec sleep 8' 'never: touch ran'"
+        " | /proc/$PPID/exe run --jobs 1 --retries 2 -o inner; test $? -eq 143 && test ! -e ran\n"
     )
-    done = subprocess.run([PROGRAM, "run", "-o", "s"], input=given, capture_output=True, timeout=60)
-    assert (done.returncode, done.stdout) == (0, b"")
-    shown = subprocess.run([PROGRAM, "view", "--failed", "inner"], capture_output=True, text=True)
-    assert shown.returncode == 3 and "cut short" in shown.stderr
-    assert shown.stdout.splitlines() == [
+    assert run("run", "-o", "s", given=given) == QUIET_SUCCESS
+    shown = run("view", "--failed", "inner")
+    assert shown.exit_code == 3 and "cut short" in shown.err
+    assert shown.out.decode().splitlines() == [
         "[1 a out, no newline] started", "[1 a unfinished] no exit frame", "[2 never unfinished] no exit frame",
     ]
 
 
-def rarer_signals_leave_nothing_running():
-    for stop in [signal.SIGUSR1, signal.SIGALRM, signal.SIGRTMAX]:
-        with start() as running:
-            running.send_signal(stop)
-            check_ends(running, -stop)
-            check_stopped_view(running.stdout.read())
-
-    for stop in [signal.SIGQUIT, signal.SIGXCPU, signal.SIGUSR2]:
-        with start() as running:
-            shout()
-            running.send_signal(stop)
-            check_ends(running, -stop, seconds=10)
-
-
 a_signal_stops_the_jobs_and_keeps_their_stream()
 a_second_ctrl_c_leaves_nothing_running()
-a_blocked_reader_keeps_nothing_alive()
-a_blocked_run_ends_in_time_and_without_a_stack_trace()
+a_blocked_run_ends_in_time_at_each_signal_that_it_catches()
+the_signals_that_allow_no_grace_leave_nothing_running()
 a_reader_that_comes_back_after_a_signal_gets_the_last_words()
 a_stream_that_cannot_be_written_stops_the_jobs()
 a_job_that_finishes_after_the_signal_gets_no_exit_code_and_makes_no_room()
 a_run_that_is_stopped_inside_another_keeps_its_log()
-rarer_signals_leave_nothing_running()
