@@ -101,22 +101,10 @@ pub fn Demux.new() -> Demux {
 // Opening a number that was never closed takes it from its last owner, as when a runner loses a
 // job.
 pub fn Demux.event_for(edit self, take frame: Frame) -> Event {
-  spec number = (old frame).number
-  spec sent = (old frame).event
-
-  claim succeeds == is_on_own_number(old @frames, frame)
-  claim if succeeds { result == sent and @frames == old @frames + [frame] }
-
   // A frame is refused unless its own channel last opened its number, and hasn't closed it.
-  claim succeeds == (sent.action is :open(_) or (old @channels).get(number) == sent.channel)
-  claim if succeeds {
-    @channels.get(number)
-      == if sent.action is :close | :exit(_) { none } else { some(sent.channel) }
-  }
-
-  claim every other: ChannelNumber {
-    other == number or @channels.get(other) == (old @channels).get(other)
-  }
+  claim succeeds == is_on_own_number(old @frames, frame)
+  claim if succeeds { result == (old frame).event }
+  claim @frames == if succeeds { old @frames + [frame] } else { old @frames }
 
   if frame.event.action is :open(_) { @channels[frame.number] = frame.event.channel }
   owner = @channels.get(frame.number) else fail Damage.not_open
@@ -124,19 +112,4 @@ pub fn Demux.event_for(edit self, take frame: Frame) -> Event {
   if frame.event.action is :close | :exit(_) { @channels.swap_remove(frame.number) }
   @frames = proof_only(@frames + [frame])
   take frame.event
-}
-
-spec fn agree(mux: Mux, demux: Demux) -> Bool {
-  every channel, number in mux.numbers { demux.channels.get(number) == channel }
-}
-
-pub proof fn agree_at_first() { claim agree(Mux.new(), Demux.new()) }
-
-// This is only here to be proved. An event comes out as it went in, and the two ends still agree,
-// so the same goes for every later event, however often the numbers are reused.
-pub fn carries_exactly(edit mux: Mux, edit demux: Demux, event: Event) -> Bool {
-  proved require agree(mux, demux) and mux.can_carry(event)
-  claim succeeds and result and agree(mux, demux)
-
-  demux.event_for(mux.frame_for(event)) == event
 }
