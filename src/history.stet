@@ -24,12 +24,11 @@ pub spec fn has_exit(events: [Event], job: JobId, code: Int) -> Bool {
   any event in events { is_exit_of(event, job, code) }
 }
 
-// An unfinished job counts too.
-pub spec fn has_failed(events: [Event], job: JobId) -> Bool { not has_exit(events, job, 0) }
+pub spec fn has_succeeded(events: [Event], job: JobId) -> Bool { has_exit(events, job, 0) }
 
-// Those of `some_events` whose jobs fail in `all`.
-pub spec fn of_failed_jobs(some_events: [Event], all: [Event]) -> [Event] {
-  some_events.filter(event => has_failed(all, event.channel.job))
+// Leaves out of `some_events` the jobs that succeed in `all`. A job that hasn't ended stays.
+pub spec fn without_successes(some_events: [Event], all: [Event]) -> [Event] {
+  some_events.filter(event => not has_succeeded(all, event.channel.job))
 }
 
 pub spec fn has_order(events: [Event], order: Int) -> Bool {

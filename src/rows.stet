@@ -2,7 +2,7 @@
 part proofs/rows
 
 import ./events { Channel, Event, JobId }
-import ./history { has_failed, of_failed_jobs, output_of }
+import ./history { has_succeeded, without_successes, output_of }
 import ./lines { unfinished_line, whole_lines }
 import ./screen { Label, Row, labeled }
 

@@ -1,4 +1,4 @@
-import ./events { Action, Channel, Role }
+import ./events { Action, Channel, Role, Stamp }
 
 fn event(order: Size, job: JobId, role: Role, take action: Action) -> Event {
   Event { stamp: Stamp { order, ms: order * 10 }, channel: Channel { job, role }, action }
@@ -18,20 +18,19 @@ const arrivals: List<Event> = [
   event(1, 1, :exit, :exit(1)),
 ]
 
-fn sifted(as_sent: Bool) -> Sieve {
-  var sieve = Sieve.new(as_sent)
+fn sifted() -> Sieve {
+  var sieve = Sieve.new()
   for next in arrivals { sieve.add(next) }
   sieve
 }
 
 test "only failed and unfinished jobs' events come out, in the order of writing or of arriving" {
-  (as_sent, orders, last_ms) = each((false, [0, 1, 2, 5, 8], 90), (true, [2, 5, 8, 0, 1], 10))
-  var sieve = sifted(as_sent)
-  expect sieve.last_stamp.ms == last_ms
-  expect sieve.take_failed().map(failed => failed.stamp.order) == orders
+  var written = sifted(), sent = sifted()
+  expect written.take_as_written().map(kept => kept.stamp.order) == [0, 1, 2, 5, 8]
+  expect sent.take_as_sent().map(kept => kept.stamp.order) == [2, 5, 8, 0, 1]
 }
 
 test "nothing is held of a job that exited with 0, even if it writes more" {
-  sieve = sifted(each(false, true))
+  sieve = sifted()
   expect sieve.held.all((_, held) => held.channel.job != 3) and not sieve.places.has(3)
 }

@@ -1,27 +1,26 @@
 // The combined view: every job's lines, whole and labeled.
 import ./counts
 import ./events { Channel, Event, JobId }
-import ./history { has_exit, has_failed, has_order, is_in_order, of_failed_jobs, output_of }
+import ./history { has_exit, has_order, has_succeeded, is_in_order, output_of, without_successes }
 import ./lines { Lines }
+import ./lineup { Lineup }
 import ./roster { Roster, lacks_exit }
 import ./rows { half_line_after, half_row, rows_for, shows_unfinished, text_of }
 import ./screen { Label, Row, Screen, Style }
-import ./sieve { Sieve }
-import ./timeline { Timeline }
 
 pub type View {
   screen: Screen,
-  timeline: Timeline = Timeline.new(),
-  sieve: Sieve,  // With `failed`, events wait here and not in the timeline.
+  lineup: Lineup,
   lines: Lines = Lines.new(),
-  now_ms: Size = 0,  // The time of the last event that was shown.
-  pub readonly arrived: ProofOnly<List<Event>> = proof_only([]),  // All that `add` has been given.
   shown: ProofOnly<List<Event>> = proof_only([]),
 }
 
+// All that `add` has been given.
+pub spec fn View.arrived(self) -> [Event] { @lineup.given }
+
 // It has shown every event that it can, which is so after each `add` that succeeds.
 pub spec fn View.is_up_to_date(self) -> Bool {
-  @keeps_order() and @has_printed() and not @timeline.is_ready()
+  @follows_lineup() and @has_printed() and not @lineup.is_ready()
 }
 
 // It has printed just the rows that the events so far have finished, and holds the half lines.
@@ -30,48 +29,38 @@ spec fn View.has_printed(self) -> Bool {
     and every channel: Channel { @lines.held(channel) == half_line_after(@shown, channel) }
 }
 
-spec fn View.keeps_order(self) -> Bool {
-  if @screen.style.failed {
-    @shown.size == 0
-      and @sieve.is_sound()
-      and @sieve.given == @arrived
-      and @sieve.as_sent == @screen.style.as_sent
-  } else if @screen.style.as_sent {
-    @shown == @arrived and every event: Event { not @timeline.has(event) }
-  } else {
-    @shown == @timeline.released
-      and every event: Event { @timeline.has(event) == @arrived.has(event) }
-  }
+spec fn View.follows_lineup(self) -> Bool {
+  @lineup.is_sound()
+    and @lineup.is_as_sent() == @screen.style.as_sent
+    and @lineup.hides_successes() == @screen.style.failed
+    and @shown == @lineup.released
 }
 
 // The job's output is to be shown, given all that has arrived.
 spec fn View.chooses(self, job: JobId) -> Bool {
-  not @screen.style.failed or has_failed(@arrived, job)
+  not (@screen.style.failed and has_succeeded(@arrived(), job))
 }
 
 pub fn View.new(style: Style) -> View {
-  claim result.is_up_to_date() and result.arrived.size == 0
+  claim result.is_up_to_date() and result.arrived().size == 0
 
-  View { screen: Screen.new(style), sieve: Sieve.new(style.as_sent) }
+  View { screen: Screen.new(style), lineup: Lineup.new(style) }
 }
 
 // Prints the lines that are ready, now that `event` has arrived.
 pub fn View.add<E>(edit self, take event: Event, jobs: Roster, print: fn([u8]) fails E) {
-  proved require @is_up_to_date() and not has_order(@arrived, event.stamp.order)
-  proved require (@arrived + [event]).is_prefix_of(jobs.events)
+  proved require @is_up_to_date() and not has_order(@arrived(), event.stamp.order)
+  proved require (@arrived() + [event]).is_prefix_of(jobs.events)
   claim never panics except [counts.too_many]
-  claim if succeeds { @is_up_to_date() and @arrived == old @arrived + [event] }
+  claim if succeeds {
+    @is_up_to_date() and @arrived() == (old self).arrived() + [event]
+  }
 
-  @arrived = proof_only(@arrived + [event])
-  if @screen.style.failed { return @sieve.add(event) }
-  if @screen.style.as_sent { return @show(event, jobs, print) }
-  @timeline.add(event)
-  while @timeline.next() is some(next) {
-    invariant @keeps_order()
+  @lineup.add(event)
+  while @lineup.next() is some(next) {
+    invariant @follows_lineup()
       and @has_printed()
-      and not @screen.style.as_sent
-      and not @screen.style.failed
-      and @arrived == old @arrived + [old event]
+      and @arrived() == (old self).arrived() + [old event]
 
     @show(next, jobs, print)
   }
@@ -80,14 +69,18 @@ pub fn View.add<E>(edit self, take event: Event, jobs: Roster, print: fn([u8]) f
 // Prints all that was held back, and then names the unfinished jobs. Call it however the stream
 // ends.
 pub fn View.finish<E>(edit self, jobs: Roster, print: fn([u8]) fails E) {
-  proved require @is_up_to_date() and @arrived == jobs.events
+  proved require @is_up_to_date() and @arrived() == jobs.events
   claim never panics
 
   // Every event of a chosen job is shown once, in the order of writing, or for `as_sent`, of
   // arriving.
   claim if succeeds and @screen.style.as_sent {
     @shown
-      == if @screen.style.failed { of_failed_jobs(jobs.events, jobs.events) } else { jobs.events }
+      == if @screen.style.failed {
+        without_successes(jobs.events, jobs.events)
+      } else {
+        jobs.events
+      }
   }
 
   claim if succeeds and not @screen.style.as_sent {
@@ -119,11 +112,7 @@ pub fn View.finish<E>(edit self, jobs: Roster, print: fn([u8]) fails E) {
     }
   }
 
-  rest = if @screen.style.failed { @sieve.take_failed() } else { @timeline.take_rest() }
-  prove if @screen.style.as_sent and not @screen.style.failed and rest.first() is some(event) {
-    (@timeline.released + rest).has(event)
-  }
-
+  rest = @lineup.take_rest()
   for at, event in rest {
     invariant @shown == old @shown + rest[..at] and @screen.style == old @screen.style
 
@@ -154,11 +143,11 @@ pub fn View.finish<E>(edit self, jobs: Roster, print: fn([u8]) fails E) {
   prove every row in @screen.rows { @chooses(row.label.job) } by { rows.come_from_events(@shown) }
   prove every channel: Channel { @chooses(channel.job) or @lines.held(channel).size == 0 }
 
-  // The last lines have the time that the full view reached, even in a job that was left out.
-  if @screen.style.failed { @now_ms = @sieve.last_stamp.ms }
-  @show_half_lines(jobs, print)
+  // These last rows have the time that the full view reached.
+  end_ms = @lineup.last_stamp.ms
+  @show_half_lines(end_ms, jobs, print)
   prove every row in @screen.rows { @chooses(row.label.job) }
-  @name_unfinished(jobs, print)
+  @name_unfinished(end_ms, jobs, print)
 }
 
 spec fn is_continued(first: [Row], all: [Row]) -> Bool {
@@ -168,9 +157,7 @@ spec fn is_continued(first: [Row], all: [Row]) -> Bool {
 
 // All that a step of showing leaves alone.
 spec fn View.is_like(self, before: View) -> Bool {
-  @screen.style == before.screen.style
-    and @arrived == before.arrived
-    and identical(@timeline, before.timeline)
+  @screen.style == before.screen.style and identical(@lineup, before.lineup)
 }
 
 // Since `before`, some half lines have been printed, and nothing else.
@@ -189,7 +176,7 @@ spec fn View.only_let_go(self, before: View) -> Bool {
     }
 }
 
-fn View.show_half_lines<E>(edit self, jobs: Roster, print: fn([u8]) fails E) {
+fn View.show_half_lines<E>(edit self, ms: Size, jobs: Roster, print: fn([u8]) fails E) {
   claim if succeeds { @only_let_go(old self) }
   claim if succeeds {
     every channel: Channel {
@@ -204,12 +191,12 @@ fn View.show_half_lines<E>(edit self, jobs: Roster, print: fn([u8]) fails E) {
       }
     }
 
-    @show_half_line(Channel { job, role: :out }, jobs, print)
-    @show_half_line(Channel { job, role: :err }, jobs, print)
+    @show_half_line(ms, Channel { job, role: :out }, jobs, print)
+    @show_half_line(ms, Channel { job, role: :err }, jobs, print)
   }
 }
 
-fn View.name_unfinished<E>(edit self, jobs: Roster, print: fn([u8]) fails E) {
+fn View.name_unfinished<E>(edit self, ms: Size, jobs: Roster, print: fn([u8]) fails E) {
   claim @is_like(old self) and @shown == old @shown
   claim if succeeds { is_continued(old @screen.rows, @screen.rows) }
   claim if succeeds {
@@ -236,7 +223,7 @@ fn View.name_unfinished<E>(edit self, jobs: Roster, print: fn([u8]) fails E) {
         == (shows_unfinished(old @screen.rows, id) or unfinished[..at].has(id))
     }
 
-    label = Label { ms: @now_ms, job, kind: :unfinished }
+    label = Label { ms, job, kind: :unfinished }
     @screen.print(label, ["no exit frame".bytes], jobs, print)
   }
 }
@@ -247,26 +234,31 @@ fn View.show<E>(edit self, event: Event, jobs: Roster, print: fn([u8]) fails E) 
   claim if succeeds { @has_printed() }
 
   @shown = proof_only(@shown + [event])
-  @now_ms = event.stamp.ms
+  ms = event.stamp.ms
   Channel { job, role } = event.channel
   match event.action {
     :open(_) => {}
     :write(output) => {
       whole = @lines.add(event.channel, output)
-      @screen.print(Label { ms: @now_ms, job, kind: :line(role) }, whole, jobs, print)
+      @screen.print(Label { ms, job, kind: :line(role) }, whole, jobs, print)
     }
-    :close => @show_half_line(event.channel, jobs, print)
-    :exit(code) =>
-      @screen.print(Label { ms: @now_ms, job, kind: :exit }, ["{code}".bytes], jobs, print)
+    :close => @show_half_line(ms, event.channel, jobs, print)
+    :exit(code) => @screen.print(Label { ms, job, kind: :exit }, ["{code}".bytes], jobs, print)
   }
 }
 
-fn View.show_half_line<E>(edit self, channel: Channel, jobs: Roster, print: fn([u8]) fails E) {
+fn View.show_half_line<E>(
+  edit self,
+  ms: Size,
+  channel: Channel,
+  jobs: Roster,
+  print: fn([u8]) fails E,
+) {
   proved require jobs.jobs.has(channel.job)
-  claim @is_like(old self) and @shown == old @shown and @now_ms == old @now_ms
+  claim @is_like(old self) and @shown == old @shown
   claim if succeeds { @only_let_go(old self) }
   claim if succeeds {
-    @screen.rows == old @screen.rows + half_row(@now_ms, channel, (old @lines).held(channel))
+    @screen.rows == old @screen.rows + half_row(ms, channel, (old @lines).held(channel))
   }
 
   claim every other: Channel {
@@ -275,6 +267,6 @@ fn View.show_half_line<E>(edit self, channel: Channel, jobs: Roster, print: fn([
 
   half_line = @lines.take_half_line(channel)
   if half_line.is_empty() { return }
-  label = Label { ms: @now_ms, job: channel.job, kind: :half_line(channel.role) }
+  label = Label { ms, job: channel.job, kind: :half_line(channel.role) }
   @screen.print(label, [half_line], jobs, print)
 }

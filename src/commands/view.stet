@@ -34,12 +34,12 @@ fn print_view(
 
   var receiving = Receiver.new(), viewing = View.new(style)
   loop {
-    invariant viewing.is_up_to_date() and viewing.arrived == receiving.events()
+    invariant viewing.is_up_to_date() and viewing.arrived() == receiving.events()
 
     var received = List<Event>()
     progress = receive(edit input, edit receiving, edit received)
     for at, event in received {
-      invariant viewing.is_up_to_date() and viewing.arrived + received[at..] == receiving.events()
+      invariant viewing.is_up_to_date() and viewing.arrived() + received[at..] == receiving.events()
 
       viewing.add(event, receiving.roster, print)
     }

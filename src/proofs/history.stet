@@ -68,8 +68,8 @@ pub proof fn sorting_keeps_output(arrived: [Event], sorted: [Event], channel: Ch
 }
 
 pub proof fn choosing_keeps_output(events: [Event], all: [Event], channel: Channel) {
-  claim if has_failed(all, channel.job) {
-    output_of(of_failed_jobs(events, all), channel) == output_of(events, channel)
+  claim if not has_succeeded(all, channel.job) {
+    output_of(without_successes(events, all), channel) == output_of(events, channel)
   }
 
   if events.size > 0 {

@@ -37,25 +37,25 @@ pub proof fn are_plain_lines(shown: [Event]) {
   if shown.size > 0 { are_plain_lines(shown[..shown.size - 1]) }
 }
 
-// Leaving out the other jobs' events changes nothing in a failed job's rows: they're the full
-// view's, with the same labels and times, and in the same order.
-pub proof fn failed_rows_are_unchanged(shown: [Event], all: [Event]) {
-  claim rows_for(of_failed_jobs(shown, all))
-    == rows_for(shown).filter(row => has_failed(all, row.label.job))
+// Leaving out the jobs that succeeded changes nothing in the others' rows: they're the full view's,
+// with the same labels and times, and in the same order.
+pub proof fn other_rows_are_unchanged(shown: [Event], all: [Event]) {
+  claim rows_for(without_successes(shown, all))
+    == rows_for(shown).filter(row => not has_succeeded(all, row.label.job))
   claim every channel: Channel {
-    half_line_after(of_failed_jobs(shown, all), channel)
-      == if has_failed(all, channel.job) { half_line_after(shown, channel) } else { [] }
+    half_line_after(without_successes(shown, all), channel)
+      == if has_succeeded(all, channel.job) { [] } else { half_line_after(shown, channel) }
   }
 
   if shown.last() is some(last) {
     earlier = shown[..shown.size - 1]
-    failed_rows_are_unchanged(earlier, all)
+    other_rows_are_unchanged(earlier, all)
     added = rows_at(last, half_line_after(earlier, last.channel))
-    if has_failed(all, last.channel.job) {
-      prove of_failed_jobs(shown, all) == of_failed_jobs(earlier, all) + [last]
-      filter_all(added, row => has_failed(all, row.label.job))
+    if not has_succeeded(all, last.channel.job) {
+      prove without_successes(shown, all) == without_successes(earlier, all) + [last]
+      filter_all(added, row => not has_succeeded(all, row.label.job))
     } else {
-      filter_none(added, row => has_failed(all, row.label.job))
+      filter_none(added, row => not has_succeeded(all, row.label.job))
     }
   }
 }
