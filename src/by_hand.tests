@@ -53,3 +53,10 @@ pub fn events_in(stream: [u8], has_end_mark: Bool) -> List<Event> {
   if has_end_mark { reader.finish() } else { expect reader.finish() fails :cut_short }
   found
 }
+
+// The output of each of a whole stream's frames, with spaces between.
+pub fn pieces_in(stream: [u8]) -> Text {
+  events_in(stream, has_end_mark: true)
+    .filter_map(event => if event.action is :write(payload) { payload.utf8_lossy() } else { none })
+    .join(" ")
+}

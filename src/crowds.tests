@@ -55,7 +55,7 @@ fn run_crowd(first: Script, crowd: Crowd, signal_time: Duration) -> Outcome {
     entries.push(Entry { name: "a", command: copy "line {at}".bytes })
   }
 
-  var packing = Packer.start(1, 1024, edit stream)
+  var packing = Packer.start(1024, edit stream)
   settings = runner.Settings { jobs: 1 + crowd.at_once, timeout: 1s, retries: crowd.retries }
   with Env = SlowStarts { began: Clock.monotonic() } {
     _ = tasks.cancel_when(

@@ -87,7 +87,7 @@ pub fn send(edit packing: Packer, write: fn([u8]) fails io.Error) {
     forever,
     () => loop {
       for sample in Outbox.take_samples() { packing.queue(sample) }
-      job = packing.send_turn(edit stream) else {
+      job = packing.send_turn(edit stream)?.job else {
         if Outbox.is_closed() { return }
         _ = arrived.wait()
         continue

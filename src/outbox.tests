@@ -6,7 +6,7 @@ import ./by_hand { events_in }
 fn sent_slowly(jobs: concurrent fn()) -> List<Text> {
   sim.set_max_delay(0ms)
   var stream = List<u8>()
-  var packing = Packer.start(1, 2, edit stream)
+  var packing = Packer.start(2, edit stream)
   _ = tasks.all(
     () => send(edit packing, bytes => {
       stream.extend(bytes)

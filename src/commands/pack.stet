@@ -5,7 +5,8 @@ import io
 import tasks
 import ../exit_codes { Refusal }
 import ../input_lines { next_line, stopped }
-import ../packer { Packer, Rate }
+import ../packer { Packer }
+import ../player { Player, Rate }
 import ../samples { InvalidSample }
 import ../signals { is_signaled }
 import ../targets { check_target, is_printed }
@@ -59,36 +60,36 @@ fn pack_samples(
   claim before Packer.finish(_, _) { is_signaled returned false }
 
   var stream = List<u8>()
-  var packing = Packer.start(options.rate, options.turn, edit stream)
-  add_samples(edit input, edit packing, edit stream, is_piped and is_sent, write) catch trouble {
+  var playing = Player.start(options.rate, options.turn, edit stream)
+  add_samples(edit input, edit playing, edit stream, is_piped and is_sent, write) catch trouble {
     // A save is abandoned, and a long backlog could use up the time for removing its hidden file.
     if not is_sent and tasks.is_canceled() { fail trouble }
 
     // If the runner has died, what's still waiting is likely to say why.
-    packing.send_rest(edit stream)
+    playing.send_rest(edit stream)
     write(stream)
     fail trouble
   }
 
-  packing.send_rest(edit stream)
+  playing.send_rest(edit stream)
   write(replace(edit stream, []))
 
   // Ctrl-C kills the runner too, so the samples may have ended because of a signal.
   if is_signaled() { fail stopped(input) }
-  packing.finish(edit stream)
+  playing.finish(edit stream)
   write(stream)
 }
 
 // `stream` holds the bytes that haven't been given to `write` yet.
 fn add_samples(
   edit input: io.Reader,
-  edit packing: Packer,
+  edit playing: Player,
   edit stream: List<u8>,
   is_live: Bool,
   write: fn([u8]) fails io.Error,
 ) {
-  proved require packing.is_running()
-  claim packing.is_running()
+  proved require playing.packer.is_running()
+  claim playing.packer.is_running()
 
   var line_number: Size = 0
   loop {
@@ -97,7 +98,7 @@ fn add_samples(
         // These mean that the time ran out, during a read or between two. After a signal, the
         // next read fails too.
         if error.reason is not :busy | :canceled { fail error }
-        packing.send_rest(edit stream)
+        playing.send_rest(edit stream)
         write(replace(edit stream, []))
         next_line(edit input, edit line_number)
       }
@@ -106,7 +107,7 @@ fn add_samples(
     }
 
     line = next else return
-    packing.add(samples.parse(line), edit stream) catch InvalidSample { reason } {
+    playing.add(samples.parse(line), edit stream) catch InvalidSample { reason } {
       fail Refusal { message: "line {line_number}: {reason}" }
     }
 

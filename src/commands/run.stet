@@ -57,9 +57,7 @@ fn run_list(entries: [Entry], options: Options, write: fn([u8]) fails io.Error) 
   claim if succeeds and result { runner.run returned true and Packer.finish called }
 
   var stream = List<u8>()
-
-  // The reader sets the pace, so the rate isn't used.
-  var packing = Packer.start(Int.max_value(), options.turn, edit stream)
+  var packing = Packer.start(options.turn, edit stream)
   tasks.uncanceled(forever, () => write(replace(edit stream, [])))
   timeout = if options.timeout is some(seconds) { Duration.from_seconds(seconds) } else { forever }
   settings = runner.Settings { jobs: options.jobs, timeout, retries: options.retries }
