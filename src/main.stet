@@ -8,7 +8,7 @@ import ./commands/view
 import ./counts
 import ./exit_codes { Refusal, exit_trouble, exit_unread, report }
 import ./log_file { InUse }
-import ./samples { InvalidSample }
+import ./recorder { OutOfOrder }
 import ./screen { Style }
 import ./signals
 
@@ -49,7 +49,7 @@ fn execute_and_report(command: Command) -> u8 {
     match e {
       Refusal(refusal) => report(exit_trouble, refusal.message)
       InUse(used) => report(exit_trouble, "\"{used.name}\": another run is writing it")
-      InvalidSample(invalid) => report(exit_trouble, invalid.reason)
+      OutOfOrder(refused) => report(exit_trouble, refused.reason)
       io.Error(error) => report(exit_trouble, "{error}")
     }
   }

@@ -1,11 +1,11 @@
-// Carries samples from the tasks that watch real jobs to the one that writes their stream. A slow
+// Carries reports from the tasks that watch real jobs to the one that writes their stream. A slow
 // reader blocks only that one, so a job can still be stopped on time.
 import io
 import tasks
 import ./counts
 import ./events { JobId, JobName }
 import ./packer { Packer }
-import ./samples { Activity, Sample }
+import ./recorder { Activity, Report }
 
 const arrived = tasks.Notify.new()
 const sent = tasks.Notify.new()  // Each job also has its own, which is derived from this.
@@ -14,7 +14,7 @@ pub shared port Outbox = Backlog {
   open,
   add,
   close,
-  take_samples,
+  take_reports,
   mark_sent,
   is_busy,
   busy_count,
@@ -26,14 +26,14 @@ pub data Job { id: JobId, name: JobName }
 pub type Backlog {
   start: MonotonicTime,
   last_job: JobId = 0,
-  samples: List<Sample> = [],  // Those that the packer hasn't had yet.
+  reports: List<Report> = [],  // Those that the packer hasn't had yet.
   busy: Set<JobId> = Set(),    // The jobs with something waiting, here or in the packer.
   has_closed: Bool = false,
 }
 
 pub fn Backlog.new() -> Backlog { Backlog { start: Clock.monotonic() } }
 
-// The packer counts jobs in the same way, so this is the id that the stream will have.
+// Gives the job the id that it will have in the stream.
 fn Backlog.open(edit self, name: JobName) -> Job {
   @last_job = counts.plus(@last_job, 1)
   job = Job { id: @last_job, name }
@@ -43,7 +43,7 @@ fn Backlog.open(edit self, name: JobName) -> Job {
 
 fn Backlog.add(edit self, job: Job, take activity: Activity) {
   ms = Size.of((Clock.monotonic() - @start).ms()) else counts.too_many()
-  @samples.push(Sample { ms, job: job.name, instance: job.id, activity })
+  @reports.push(Report { ms, job: job.id, name: job.name, activity })
   @busy.add(job.id)
   arrived.wake_all()
 }
@@ -54,7 +54,7 @@ fn Backlog.close(edit self) {
   arrived.wake_all()
 }
 
-fn Backlog.take_samples(edit self) -> List<Sample> { replace(edit @samples, []) }
+fn Backlog.take_reports(edit self) -> List<Report> { replace(edit @reports, []) }
 
 fn Backlog.mark_sent(edit self, job: JobId) {
   @busy.swap_remove(job)
@@ -86,7 +86,7 @@ pub fn send(edit packing: Packer, write: fn([u8]) fails io.Error) {
   tasks.uncanceled(
     forever,
     () => loop {
-      for sample in Outbox.take_samples() { packing.queue(sample) }
+      for report in Outbox.take_reports() { packing.queue(report) }
       job = packing.send_turn(edit stream)?.job else {
         if Outbox.is_closed() { return }
         _ = arrived.wait()

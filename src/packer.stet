@@ -5,8 +5,7 @@ import ./channels { Mux }
 import ./counts
 import ./events { Channel, Event, JobId }
 import ./history { has_exit, is_well_formed, of_job, output_of }
-import ./recorder { Recorder, sample_output }
-import ./samples { Sample }
+import ./recorder { Activity, Recorder, Report, reported_output }
 import ./turns { TurnBytes, Turns }
 import ./wire { bodies_of, grows_alike }
 
@@ -44,38 +43,45 @@ pub fn Packer.start(turn_bytes: TurnBytes, edit out: List<u8>) -> Packer {
   Packer { turn_bytes, writer: wire.Writer.start(edit out) }
 }
 
-// The sample's bytes go on the end of its own job's channel, and no other channel changes.
-pub spec fn adds_output(before: [Event], after: [Event], sample: Sample, owner: JobId) -> Bool {
+// The activity's bytes go on the end of its own job's channel, and no other channel changes.
+pub spec fn adds_output(before: [Event], after: [Event], activity: Activity, owner: JobId) -> Bool {
   every channel: Channel {
-    output_of(after, channel) == output_of(before, channel) + sample_output(sample, owner, channel)
+    output_of(after, channel)
+      == output_of(before, channel) + reported_output(activity, owner, channel)
   }
 }
 
-// An exit sample gives its own job that code, and nothing else gives one.
-pub spec fn adds_exit(before: [Event], after: [Event], sample: Sample, owner: JobId) -> Bool {
+// An exit gives its own job that code, and nothing else gives one.
+pub spec fn adds_exit(before: [Event], after: [Event], activity: Activity, owner: JobId) -> Bool {
   every job: JobId {
     every code: Int {
       has_exit(after, job, code)
-        == (has_exit(before, job, code) or (job == owner and sample.activity == :exited(code)))
+        == (has_exit(before, job, code) or (job == owner and activity == :exited(code)))
     }
   }
 }
 
-// Has the sample wait for its job's turn, and sends nothing.
-pub fn Packer.queue(edit self, sample: Sample) {
-  spec owner = (old @recorder).job_for(sample.key())
-
+// Has the report wait for its job's turn, and sends nothing.
+pub fn Packer.queue(edit self, report: Report) {
   proved require @is_running()
   claim @is_running() and @written() == (old self).written()
-  claim fails == (sample.ms < old @recorder.journal.next_stamp.ms)
+  claim succeeds == (old @recorder).accepts(report)
   claim if succeeds {
-    adds_output((old self).recorded(), @recorded(), sample, owner)
+    @recorder.has_noted(old @recorder, report)
+  } else {
+    identical(@recorder, old @recorder)
   }
 
-  claim if succeeds { adds_exit((old self).recorded(), @recorded(), sample, owner) }
+  claim if succeeds {
+    adds_output((old self).recorded(), @recorded(), report.activity, report.job)
+  }
+
+  claim if succeeds {
+    adds_exit((old self).recorded(), @recorded(), report.activity, report.job)
+  }
 
   spec earlier = @recorded()
-  added = @recorder.record(sample, @turn_bytes)
+  added = @recorder.record(report, @turn_bytes)
   spec all_added = added
   for at, event in take added {
     invariant every job: JobId {
@@ -90,7 +96,7 @@ pub fn Packer.queue(edit self, sample: Sample) {
 pub fn Packer.send_rest(edit self, edit out: List<u8>) {
   proved require @is_running()
   claim @is_running() and grows_alike(old out, out, (old self).written(), @written())
-  claim @recorded() == (old self).recorded()
+  claim identical(@recorder, old @recorder)
   claim every job: JobId { @turns.unsent(job).size == 0 }
 
   while @send_turn(edit out) is not none {}
@@ -100,7 +106,7 @@ pub fn Packer.send_rest(edit self, edit out: List<u8>) {
 pub fn Packer.finish(edit self, edit out: List<u8>) {
   proved require @is_running()
   claim @is_finished() and grows_alike(old out, out, (old self).written(), @written())
-  claim @recorded() == (old self).recorded()
+  claim identical(@recorder, old @recorder)
 
   @send_rest(edit out)
   @writer.finish(edit out)

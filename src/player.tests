@@ -1,4 +1,4 @@
-import ./by_hand { pieces_in }
+import ./by_hand { events_in, pieces_in }
 
 fn wrote(ms: Size, job: Str, text: Str) -> Sample {
   Sample { ms, job, activity: :wrote(:out, copy text.bytes) }
@@ -45,6 +45,19 @@ test "once the rest has been sent, later samples find the pipe free" {
   player.add(wrote(4, "b", "b2"), edit stream)
   player.finish(edit stream)
   expect pieces_in(stream) == "a1 b1 a2 a3 a4 a5 b2 a6"
+}
+
+test "a name that has ended starts a new job, with the next id" {
+  var stream = List<u8>()
+  var player = Player.start(1, 2, edit stream)
+  ending = Sample { ms: 1, job: "a", activity: if each(true, false) { :lost } else { :exited(0) } }
+  for sample in [wrote(0, "a", "a1"), wrote(0, "b", "b1"), ending, wrote(9, "a", "a2")] {
+    player.add(sample, edit stream)
+  }
+
+  player.finish(edit stream)
+  written = events_in(stream, has_end_mark: true).filter(event => event.action is :write(_))
+  expect written.map(event => event.channel.job) == [1, 2, 3]
 }
 
 test "the latest time and the highest rate don't overflow" {

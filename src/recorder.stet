@@ -1,23 +1,27 @@
-// Turns samples into numbered events, each of which fits in a frame.
-import ./counts
-import ./events { Action, Channel, Event, JobId, JobName }
+// Turns reports of what jobs did into numbered events, each of which fits in a frame.
+import ./events { Action, Channel, Event, JobId, JobName, OutputRole }
 import ./history { is_exit_of, is_open, output_of }
 import ./journal { Journal }
-import ./samples { InvalidSample, JobKey, Sample }
 import ./turns { TurnBytes }
 
+pub type Activity =
+  | started
+  | wrote(OutputRole, List<u8>)
+  | exited(Int)
+  | lost  // The job is gone, and nobody knows its exit code.
+
+// Whoever reports a job chooses its id, and that's the one that it has in the stream.
+pub data Report { ms: Size, job: JobId, name: JobName, activity: Activity }
+
+pub data OutOfOrder { reason: Text }
+
 pub type Recorder {
-  running: Map<JobKey, JobId> = Map(),
-  next_job: JobId = 1,
+  pub readonly running: Set<JobId> = Set(),
+  pub readonly highest_job: JobId = 0,
   pub readonly journal: Journal = Journal.new(),
 }
-  // No two running jobs share an id, and an id that has ended is never given out again.
-  claim every _, job in @running { job < @next_job }
-  claim every a, a_job in @running {
-    every b, b_job in @running { a == b or a_job != b_job }
-  }
-  claim every event in @journal.events { event.channel.job < @next_job }
-  claim every _, job in @running { is_running(@journal.events, job) }
+  claim every job in @running { job <= @highest_job and is_running(@journal.events, job) }
+  claim every event in @journal.events { event.channel.job <= @highest_job }
 
 spec fn is_running(events: [Event], job: JobId) -> Bool {
   is_open(events, Channel { job, role: :out })
@@ -31,78 +35,85 @@ pub fn Recorder.new() -> Recorder {
   Recorder {}
 }
 
-// The job that a sample with this key would belong to.
-pub spec fn Recorder.job_for(self, key: JobKey) -> JobId { @running.get(key) else @next_job }
+// Time doesn't go back, and an id that has ended is never used again.
+pub spec fn Recorder.accepts(self, report: Report) -> Bool {
+  report.ms >= @journal.next_stamp.ms and (@running.has(report.job) or report.job > @highest_job)
+}
 
-// What `sample` writes on `channel`, if it's a sample of `job`.
-pub spec fn sample_output(sample: Sample, job: JobId, channel: Channel) -> [u8] {
-  :wrote(role, output) = sample.activity else return []
+// The report's job is running unless it has just ended, and the others are as they were `before`.
+pub spec fn Recorder.has_noted(self, before: Recorder, report: Report) -> Bool {
+  every job: JobId {
+    @running.has(job)
+      == if job == report.job {
+        report.activity is :started | :wrote(_, _)
+      } else {
+        before.running.has(job)
+      }
+  }
+}
+
+// What `activity` writes on `channel`, if it's `job`'s.
+pub spec fn reported_output(activity: Activity, job: JobId, channel: Channel) -> [u8] {
+  :wrote(role, output) = activity else return []
   if channel == (Channel { job, role }) { output } else { [] }
 }
 
-// A key that isn't running starts a new job, so a retry is kept apart from the first attempt.
-pub fn Recorder.record(edit self, sample: Sample, piece_bytes: TurnBytes) -> List<Event> {
-  spec owner = (old self).job_for(sample.key())
-
-  claim fails == (sample.ms < old @journal.next_stamp.ms)
+// A job's first report opens its channels.
+pub fn Recorder.record(edit self, report: Report, piece_bytes: TurnBytes) -> List<Event> {
+  claim succeeds == (old self).accepts(report)
   claim if fails { identical(self, old self) }
   claim if succeeds { @journal.events == old @journal.events + result }
-  claim if succeeds { @journal.next_stamp.ms == sample.ms }
+  claim if succeeds {
+    @journal.next_stamp.ms == report.ms and @has_noted(old self, report)
+  }
 
-  // The events hold the sample's bytes, on its own job's channel, and no others.
+  // The events hold the report's bytes, on its own job's channel, and no others.
   claim if succeeds {
     every channel: Channel {
-      output_of(result, channel) == sample_output(sample, owner, channel)
+      output_of(result, channel) == reported_output(report.activity, report.job, channel)
     }
-  }
-
-  claim if succeeds {
-    every event in result { event.channel.job == owner and event.stamp.ms == sample.ms }
   }
 
   claim if succeeds {
     every event in result {
-      if event.action is :open(name) { name == sample.job }
+      event.channel.job == report.job and event.stamp.ms == report.ms
     }
   }
 
-  // Only an exit sample gives an exit code, and it always does.
   claim if succeeds {
     every event in result {
-      if event.action is :exit(code) { sample.activity == :exited(code) }
+      if event.action is :open(name) { name == report.name }
     }
   }
 
-  claim if succeeds and sample.activity is :exited(code) {
-    result.last() is some(last) and is_exit_of(last, owner, code)
-  }
-
-  // The key keeps its job until that ends, and other keys keep theirs.
+  // Only a report of an exit gives an exit code, and it always does.
   claim if succeeds {
-    @running.get(sample.key())
-      == if sample.activity is :exited(_) | :lost { none } else { some(owner) }
+    every event in result {
+      if event.action is :exit(code) { report.activity == :exited(code) }
+    }
   }
 
-  claim every other: JobKey {
-    other == sample.key() or @running.get(other) == (old @running).get(other)
+  claim if succeeds and report.activity is :exited(code) {
+    result.last() is some(last) and is_exit_of(last, report.job, code)
   }
 
-  if sample.ms < @journal.next_stamp.ms {
-    fail InvalidSample { reason: "the time goes back from {@journal.next_stamp.ms} to {sample.ms}" }
+  job = report.job
+  is_new = job > @highest_job
+  if not is_new and not @running.has(job) { fail OutOfOrder { reason: "job {job} isn't running" } }
+  if report.ms < @journal.next_stamp.ms {
+    fail OutOfOrder { reason: "the time goes back from {@journal.next_stamp.ms} to {report.ms}" }
   }
 
-  @journal.set_time(sample.ms)
+  @journal.set_time(report.ms)
 
   var recorded = List<Event>()
-  key = sample.key()
-  job = copy (@running.get(key) else @next_job)
-  if job == @next_job {
-    @running[key] = job
-    @next_job = counts.plus(@next_job, 1)
-    recorded = start(edit @journal, job, sample.job)
+  if is_new {
+    @running.add(job)
+    @highest_job = job
+    recorded = start(edit @journal, job, report.name)
   }
 
-  match sample.activity {
+  match report.activity {
     :started => {}
     :wrote(role, output) =>
       recorded.append(write(edit @journal, Channel { job, role }, output, piece_bytes))
@@ -110,7 +121,7 @@ pub fn Recorder.record(edit self, sample: Sample, piece_bytes: TurnBytes) -> Lis
     :lost => recorded.append(end(edit @journal, job, :close))
   }
 
-  if sample.activity is :exited(_) | :lost { @running.swap_remove(key) }
+  if report.activity is :exited(_) | :lost { @running.swap_remove(job) }
   recorded
 }
 

@@ -1,24 +1,9 @@
 // The input to `pack`: a line of JSON for each thing that a job did.
 import json { Json }
-import ./events { JobName, OutputRole }
+import ./events { JobName }
+import ./recorder { Activity }
 
-pub type Activity =
-  | started
-  | wrote(OutputRole, List<u8>)
-  | exited(Int)
-  | lost  // The job is gone, and nobody knows its exit code.
-
-pub data Sample {
-  ms: Size,
-  job: JobName,
-  instance: Size = 0,  // Tells apart jobs that run at once under one name.
-  activity: Activity,
-}
-
-// Says which of the running jobs a sample is from.
-pub data JobKey { name: Text, instance: Size }
-
-pub fn Sample.key(self) -> JobKey { JobKey { name: @job, instance: @instance } }
+pub data Sample { ms: Size, job: JobName, activity: Activity }
 
 pub data InvalidSample { reason: Text }
 
