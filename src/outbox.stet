@@ -82,7 +82,7 @@ pub fn send(edit packing: Packer, write: fn([u8]) fails io.Error) {
   proved require packing.is_running()
   claim packing.is_running()
 
-  var stream = List<u8>(), was_sent = false
+  var stream = List<u8>(), last_caught_up = false
   tasks.uncanceled(
     forever,
     () => loop {
@@ -93,15 +93,26 @@ pub fn send(edit packing: Packer, write: fn([u8]) fails io.Error) {
         continue
       }
 
-      is_sent = not packing.is_busy(job)
-      if is_sent { Outbox.mark_sent(job) }
+      has_caught_up = not packing.is_busy(job)
+      if has_caught_up { Outbox.mark_sent(job) }
       write(stream)
       stream.clear()
-
-      // A job that has left the line may have more in its pipes, and has to read that to stay ahead
-      // of one that's still busy. Waiting after every job would send less than new ones can write.
-      if was_sent and not is_sent { _ = tasks.sleep(0s) } else { _ = tasks.yield_now() }
-      was_sent = is_sent
+      give_way(last_caught_up, has_caught_up)
+      last_caught_up = has_caught_up
     },
   )
+}
+
+// Lets the jobs' tasks run between two turns. A job has caught up if its turn left it nothing to
+// send.
+fn give_way(last_caught_up: Bool, has_caught_up: Bool) {
+  if last_caught_up and not has_caught_up {
+    // This always lets them run. The last job may have more in its pipes, and has to read that and
+    // get back in line before this one, which is still busy, has another turn.
+    _ = tasks.sleep(0s)
+  } else {
+    // This only lets them run once a millisecond. Each time that they do, another job may start, so
+    // giving way after every turn would send less than the new jobs write.
+    _ = tasks.yield_now()
+  }
 }
