@@ -6,10 +6,12 @@
 2. No job is shown or saved with another's output, half-finished line or exit code, however channel
    numbers are reused and whichever frames a runner drops.
 3. A job whose exit frame is missing is always shown as unfinished, even by `view --failed`.
-4. While a job has output waiting for its turn, no other job gets two turns. That's counted from when
-   the wait began, which is never before its sample arrived, and includes a turn that was under way.
-5. The combined view shows whole lines, each under its own job's label, in the order in which the jobs
-   finished writing them. That's the order of the samples, or the order in which `run` read them.
+4. While a job has output waiting for its turn, no other job gets two turns. That's counted from
+   when the wait began, which is never before its sample arrived, and includes a turn that was under
+   way.
+5. The combined view shows whole lines, each under its own job's label, in the order in which the
+   jobs finished writing them. That's the order of the samples, or the order in which `run` read
+   them.
 6. `view --failed` is exactly the full view, in the same order, without the jobs that exited with 0.
 7. A stream that was cut short, damaged or interrupted never passes for a whole one.
 8. Unpacking never overwrites a user's file, and never writes outside the folder that was named.
@@ -17,8 +19,8 @@
 10. A job that `run` started has an exit frame only if it ended by itself, and only after all of its
     output.
 11. However `run` ends, nothing is left running in any job's process group. The exceptions are
-    SIGKILL, the signals that report a crash, such as SIGSEGV and SIGABRT, and signals 16, 32 and 33.
-    At those, the jobs' shells die with `run`, but what they started may run on.
+    SIGKILL, the signals that report a crash, such as SIGSEGV and SIGABRT, and signals 16, 32
+    and 33. At those, the jobs' shells die with `run`, but what they started may run on.
 12. However many jobs are starting, a signal or a timeout takes effect on time.
 13. One `run` never spoils another's log.
 
@@ -26,7 +28,8 @@
 
 ### The list of commands
 - Only spaces and tabs may come before the `#` that begins a comment. A `#` after a no-break space,
-  or after a byte-order mark in the middle of the list, begins no comment, so that line can still run.
+  or after a byte-order mark in the middle of the list, begins no comment, so that line can still
+  run.
 - `run` refuses a name that isn't UTF-8 or is over 65,000 bytes, and a command with a NUL in it.
 - A list with no jobs makes a whole stream, and the code is 0.
 
@@ -38,16 +41,16 @@
 - If the system is out of processes or descriptors, the next job waits while others are running.
   Any other try that can't start is an unfinished job and a failure, and `run` says why on its own
   standard error.
-- A job that had ended by its timeout or a signal keeps its exit code, even if a slow reader had kept
-  `run` from noticing.
+- A job that had ended by its timeout or a signal keeps its exit code, even if a slow reader had
+  kept `run` from noticing.
 - A stopped job ends before its second is up if its output has closed and /proc shows that its group
   is empty.
 - A process that has left its job's group is never signaled, and loses its output when the job ends.
   A command under GNU `timeout` leaves the group, and so outlives `--timeout`.
 
 ### Where a stream is written
-- `pack` and `run` won't print a stream to a terminal, unless `-o` names it. They won't save or print
-  one into the file that they're reading, though they can't tell where piped input came from.
+- `pack` and `run` won't print a stream to a terminal, unless `-o` names it. They won't save or
+  print one into the file that they're reading, though they can't tell where piped input came from.
 - `-o /dev/stdout` counts as printing.
 - `run` keeps others out of its file by an flock, so another program's flock on the file refuses it
   too, and so does `-o` on a disk that has no locks. A run that prints to a file, as after `> s`,
@@ -71,7 +74,8 @@
 
 ### Reading a stream
 - Another runner may open a number that it never closed, which takes it from its last owner, and may
-  send a job's output after its exit code. A channel that it never opens has no `.out` or `.err` file.
+  send a job's output after its exit code. A channel that it never opens has no `.out` or `.err`
+  file.
 - A stream counts as damaged if it opens a job's channel twice, gives a job two names, puts output
   on an exit channel or an exit code on another, repeats or skips an order, lets a job's orders go
   down, or has bytes after its end. Nothing after the damage is shown or saved.
@@ -86,8 +90,8 @@
 - A half line is shown when its channel closes, or else at the end of the view, with the last time
   that the view reached.
 - The view drops the CR of a CR LF, unless it's `--raw`.
-- Names are escaped even with `--raw`. A `]` never is, so a job named `x exit] 0` has lines that begin
-  `[1 x exit] 0`.
+- Names are escaped even with `--raw`. A `]` never is, so a job named `x exit] 0` has lines that
+  begin `[1 x exit] 0`.
 - `view` holds half lines in memory, and whatever overtook a backlog. With `--failed`, it holds a
   job's output until the end, or until the job's exit frame arrives with 0, even if that overtook a
   backlog.
@@ -105,11 +109,11 @@
   is that `run` takes SIGUSR1, SIGALRM and the other rare signals that end a program as it does
   SIGTERM, even if they were ignored.
 - A command that hasn't finished four seconds after a signal, or at a second Ctrl-C, ends there.
-  `pack -o` can then leave its hidden file, if it was still busy with millions of frames. `run` loses
-  the output that its reader hasn't taken, with no message. Four seconds are enough for it to list
-  about a million lines that never started.
-- At SIGQUIT, SIGXCPU or a second Ctrl-C, `run` kills its jobs and sends no more. SIGQUIT also prints
-  what each task was waiting for.
+  `pack -o` can then leave its hidden file, if it was still busy with millions of frames. `run`
+  loses the output that its reader hasn't taken, with no message. Four seconds are enough for it to
+  list about a million lines that never started.
+- At SIGQUIT, SIGXCPU or a second Ctrl-C, `run` kills its jobs and sends no more. SIGQUIT also
+  prints what each task was waiting for.
 - A signal takes a moment to be noticed, a few milliseconds on a busy machine. A job that `run`
   starts in that time is stopped like the rest.
 - A signal that comes while `run` is reading its list leaves `-o`'s file alone.

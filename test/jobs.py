@@ -31,6 +31,15 @@ def each_job_has_its_output_and_its_exit_code():
     ]
 
 
+def the_example_in_the_readme_runs_as_shown():
+    example = pathlib.Path(__file__).resolve().parents[1] / "examples/build.jobs"
+    assert run("run", example, "--timeout", "3", "-o", "s") == QUIET_FAILURE
+    assert viewed(1, "--failed") == [
+        "[2 lint err] util.c:7: unused variable", "[2 lint exit] 1",
+        "[3 test out] running 3 tests", "[3 test unfinished] no exit frame",
+    ]
+
+
 def jobs_share_a_name_and_get_no_input():
     pathlib.Path("build.jobs").write_text(
         "w: printf 'one '; touch a; until test -e b; do sleep 0.05; done; sleep 0.6; echo done\n"
@@ -213,6 +222,7 @@ def busy_jobs_take_turns():
 
 
 each_job_has_its_output_and_its_exit_code()
+the_example_in_the_readme_runs_as_shown()
 jobs_share_a_name_and_get_no_input()
 a_bad_line_starts_nothing()
 a_job_gets_the_folder_and_the_whole_environment()
